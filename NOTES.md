@@ -1,0 +1,26 @@
+# Notes
+
+## Open questions about the spec
+
+- **Does a log touch a defect if it ends just where the defect begins?** Taken as no: they touch if
+  they share any wood. A caller who wants a margin widens the defect.
+- **Must every cut take a whole kerf?** Taken as no: the saw may overhang the stem's end or the cut
+  before, and then destroys only the wood that's there. Two logs are always a whole kerf apart or
+  more, and the stem's own two ends need no cut.
+- **Which end is the narrow one, on a stem that swells?** Whichever of the log's two sawn ends is
+  thinner, trim included. A waist between the ends doesn't count.
+- **What is a price for?** The spec doesn't say, so each grade is priced by the log or by the cubic
+  meter, with a price for each of its lengths.
+
+## Rules that must always hold
+
+1. No other legal plan is worth more than the one I get.
+2. A log that touches a defect, even with its trim, is never sold above the grade that the defect
+   permits.
+3. Every log is one that the mill takes: a listed length plus trim, and thick enough at its narrow
+   end.
+4. The plan can be sawn: every log lies on the stem, with a cut at each end that needs one.
+5. Logs, trim, kerf and waste add up to exactly the stem's length, and no wood is counted twice.
+6. Each log is valued as the price list says, trim is never paid for, and the plan's value is the
+   sum of its logs'.
+7. Input that makes no sense is refused with a reason, and never guessed at.
