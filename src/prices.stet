@@ -1,0 +1,111 @@
+// A mill's price list, and what a log is worth by it.
+import ./stem { Diameter, Position, max_length }
+
+// An amount in any one currency.
+pub type Money = Decimal(2)
+pub type CubicMeters = Decimal(6)
+
+// With this limit, the value of the largest stem fits in a Money.
+pub type Price = Money where 0 <= it <= 10_000_000_000
+pub type LogLength = Int where 1 <= it <= max_length
+
+pub type Pricing = per_log | per_cubic_meter
+
+// A length that the mill buys, not counting trim, and what it pays.
+pub data Offer { length: LogLength, price: Price }
+
+// `min_diameter` is for a log's narrow end, and a log of exactly that diameter qualifies.
+pub data Grade { name: Text, min_diameter: Diameter, pricing: Pricing, offers: List<Offer> }
+
+// An index is into the list that the caller gave.
+pub type PriceListProblem = repeated_name(grade: Size) | repeated_length(grade: Size, offer: Size)
+
+PriceListProblem is Shown {
+  fn text(self) -> Text {
+    match self {
+      :repeated_name(grade) => "grades[{grade}] has the same name as an earlier grade"
+      :repeated_length(grade, offer) => "grades[{grade}].offers[{offer}] repeats a length"
+    }
+  }
+}
+
+// A grade's position in `grades` is its rank, and rank 0 is the best. Prices have no say in that.
+pub type PriceList { pub readonly grades: List<Grade> }
+  claim is_unambiguous(@grades)
+
+spec fn has_distinct_lengths(offers: [Offer]) -> Bool {
+  every j in 0..offers.size {
+    every i in 0..j { offers[i].length != offers[j].length }
+  }
+}
+
+spec fn is_unambiguous(grades: [Grade]) -> Bool {
+  (every j in 0..grades.size {
+    every i in 0..j { grades[i].name != grades[j].name }
+  }) and (every grade in grades { has_distinct_lengths(grade.offers) })
+}
+
+// List the grades from the best to the worst.
+pub fn PriceList.new(take grades: List<Grade>) -> PriceList {
+  claim succeeds == is_unambiguous(old grades)
+  claim if succeeds { result.grades == old grades }
+
+  for rank, grade in grades {
+    if grades[..rank].any(earlier => earlier.name == grade.name) {
+      fail PriceListProblem.repeated_name(rank)
+    }
+
+    for i, offer in grade.offers {
+      if grade.offers[..i].any(earlier => earlier.length == offer.length) {
+        fail PriceListProblem.repeated_length(rank, i)
+      }
+    }
+  }
+
+  PriceList { grades }
+}
+
+pub fn PriceList.rank_of(self, name: Str) -> Size? {
+  claim every rank, grade in @grades { (result == rank) == (grade.name == name) }
+
+  @grades.find_where(grade => grade.name == name)
+}
+
+// Smalian's formula in cubic centimeters, to the nearest one: the mean area of the two ends, times
+// the length. Pi is taken as 355/113, which is off by less than one part in ten million.
+pub spec fn smalian(lower: Int, upper: Int, length: Int) -> Int {
+  opaque
+  divisor = 113 * 8 * 1000
+  (355 * (lower * lower + upper * upper) * length + divisor / 2) / divisor
+}
+
+// The volume that's paid for, from the diameters of a log's ends and its length without trim.
+pub fn volume(lower: Diameter, upper: Diameter, length: LogLength) -> CubicMeters {
+  claim result.units == smalian(lower, upper, length)
+
+  CubicMeters.units(((lower * lower + upper * upper) * length * 355 + 452_000) / 904_000)
+}
+
+// What a log brings, to the nearest cent, with half a cent rounded up.
+pub spec fn cents_for(pricing: Pricing, price_in_cents: Int, cubic_centimeters: Int) -> Int {
+  opaque
+  match pricing {
+    :per_log => price_in_cents
+    :per_cubic_meter => (price_in_cents * cubic_centimeters + 500_000) / 1_000_000
+  }
+}
+
+pub fn Pricing.value(self, price: Price, paid_volume: CubicMeters) -> Money {
+  require paid_volume >= 0
+  claim result.units == cents_for(self, price.units, paid_volume.units)
+
+  match self {
+    :per_log => price
+    :per_cubic_meter => {
+      // The whole cubic meters are priced apart from the rest, since one product could overflow.
+      whole = paid_volume.units / 1_000_000
+      rest = paid_volume.units % 1_000_000
+      Money.units(price.units * whole + (price.units * rest + 500_000) / 1_000_000)
+    }
+  }
+}

@@ -1,0 +1,49 @@
+import math { pi }
+import ./stem { max_diameter }
+
+fn grade_of(name: Str, lengths: [LogLength]) -> Grade {
+  offers = lengths.map(length => Offer { length, price: 10 })
+  Grade { name, min_diameter: 0, pricing: :per_log, offers }
+}
+
+test "grades rank in the order that they're listed" {
+  list = PriceList.new([grade_of("saw", [3000]), grade_of("pulp", [3000])])
+  expect list.rank_of("saw") == 0
+  expect list.rank_of("pulp") == 1
+  expect list.rank_of("Pulp") is none
+}
+
+test "a name or a grade's length may be listed only once" {
+  saw = grade_of("saw", [3000, 4000])
+  expect PriceList.new([saw, grade_of("pulp", []), saw]) fails :repeated_name(2)
+  expect PriceList.new([saw, grade_of("pulp", [1, 2, 1])]) fails :repeated_length(1, 2)
+}
+
+test "volumes worked out by hand" {
+  expect volume(1000, 1000, 4000) == 3.141593
+  expect volume(400, 300, 5000) == 0.490874
+  expect volume(0, 0, 5000) == 0
+}
+
+test "a volume is its ends' mean area times its length" (
+  lower: Diameter,
+  upper: Diameter,
+  length: LogLength,
+) {
+  mean_area = (pi * (F64(lower) / 2000.0).powi(2) + pi * (F64(upper) / 2000.0).powi(2)) / 2.0
+  expected = mean_area * F64(length) / 1000.0
+  expect (F64(volume(lower, upper, length)) - expected).abs() <= 0.0000005 + expected / 10_000_000.0
+}
+
+test "a value is rounded to the nearest cent" {
+  expect Pricing.per_log.value(42.50, 0.3) == 42.50
+  expect Pricing.per_cubic_meter.value(80, 2.5) == 200
+  expect Pricing.per_cubic_meter.value(1, 0.004999) == 0
+  expect Pricing.per_cubic_meter.value(1, 0.005) == 0.01
+}
+
+test "the largest log at the highest price doesn't overflow" {
+  largest = volume(max_diameter, max_diameter, max_length)
+  expect largest == 62_831.858407
+  expect Pricing.per_cubic_meter.value(10_000_000_000, largest) == 628_318_584_070_000
+}
