@@ -1,0 +1,54 @@
+// What makes a set of logs legal, and what it's worth. The search is proved against these rules.
+import ./job { Job }
+import ./prices { CubicMeters, Grade, LogLength, Money, Offer, cents_for, smalian }
+import ./stem { Diameter, Position }
+
+// The log is sawn at `from` and `to`, so that stretch includes its trim, and `length` doesn't.
+pub data Log {
+  from: Position,
+  to: Position,
+  grade: Text,
+  length: LogLength,
+  narrow_end: Diameter,
+  volume: CubicMeters,
+  value: Money,
+}
+
+// Whether the stretch from `from` to `to` lies on the stem, and is thick and sound enough for the
+// grade of this rank.
+pub spec fn qualifies(job: Job, rank: Int, from: Int, to: Int) -> Bool {
+  0 <= rank < job.prices.grades.size
+    and 0 <= from < to <= job.stem.length()
+    and job.stem.diameter_at(from) >= job.prices.grades[rank].min_diameter
+    and job.stem.diameter_at(to) >= job.prices.grades[rank].min_diameter
+    and job.is_sound_for(rank, from, to)
+}
+
+// Whether the log is this offer's, and is measured and valued as the price list says.
+pub spec fn is_sold_as(job: Job, log: Log, grade: Grade, offer: Offer) -> Bool {
+  log.grade == grade.name
+    and log.length == offer.length
+    and log.from + offer.length + job.trim == log.to <= job.stem.length()
+    and log.narrow_end == min(job.stem.diameter_at(log.from), job.stem.diameter_at(log.to))
+    and log.volume.units
+      == smalian(job.stem.diameter_at(log.from), job.stem.diameter_at(log.to), offer.length)
+    and log.value.units == cents_for(grade.pricing, offer.price.units, log.volume.units)
+}
+
+pub spec fn is_legal_log(job: Job, log: Log) -> Bool {
+  any rank, grade in job.prices.grades {
+    qualifies(job, rank, log.from, log.to)
+      and any offer in grade.offers { is_sold_as(job, log, grade, offer) }
+  }
+}
+
+// Whether the logs run from the butt upward, with room for a cut between each and the next.
+pub spec fn are_spaced(logs: [Log], kerf: Int) -> Bool {
+  every i in 1..logs.size { logs[i - 1].to + kerf <= logs[i].from }
+}
+
+pub spec fn is_legal(job: Job, logs: [Log]) -> Bool {
+  (every log in logs { is_legal_log(job, log) }) and are_spaced(logs, job.kerf)
+}
+
+pub spec fn total_cents(logs: [Log]) -> Int { logs.sum(log => log.value.units) }

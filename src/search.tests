@@ -1,0 +1,142 @@
+import ./prices { CubicMeters, Grade, PriceList }
+import ./samples { SmallJob, grade_of, stem_of }
+import ./stem { Defect, Stem }
+
+fn job_of(take stem: Stem, take grades: List<Grade>) -> Job {
+  Job { stem, prices: PriceList.new(grades), kerf: 10, trim: 100 }
+}
+
+fn even_stem(length: Position, take defects: List<Defect> = []) -> Stem {
+  stem_of([(0, 300), (length, 300)], defects)
+}
+
+fn outline(job: Job) -> Text {
+  best_logs(job).map(log => "{log.grade} {log.from}-{log.to}").join(", ")
+}
+
+test "two lesser logs beat the single best one" {
+  saw = grade_of("saw", 0, [(5000, 70), (3000, 40)])
+  expect outline(job_of(even_stem(6210), [saw])) == "saw 0-3100, saw 3110-6210"
+
+  // One millimeter less leaves no room for the kerf and both trims.
+  expect outline(job_of(even_stem(6209), [saw])) == "saw 0-5100"
+}
+
+test "the narrow end is measured past the trim, and may be the lower end" {
+  grades: List<Grade> = [grade_of("saw", 200, [(3000, 40)]), grade_of("pulp", 0, [(3000, 5)])]
+  expect outline(job_of(stem_of([(0, 300), (3100, 200)]), grades)) == "saw 0-3100"
+  expect outline(job_of(stem_of([(0, 300), (3099, 200), (3100, 199)]), grades)) == "pulp 0-3100"
+  expect outline(job_of(stem_of([(0, 100), (4000, 900)]), grades)) == "saw 500-3600"
+}
+
+test "a defect that only the trim touches still lowers the grade" {
+  grades: List<Grade> = [grade_of("saw", 0, [(3000, 40)]), grade_of("pulp", 0, [(3000, 5)])]
+  rot = Defect { from: 3099, to: 3200, best_grade: "pulp" }
+  expect outline(job_of(even_stem(3200, [rot]), grades)) == "pulp 0-3100"
+  expect outline(job_of(even_stem(3200, [Defect { ..rot, from: 3100 }]), grades)) == "saw 0-3100"
+}
+
+test "rot is cut out when the sound wood pays more" {
+  grades: List<Grade> = [grade_of("saw", 0, [(3000, 40)]), grade_of("pulp", 0, [(3000, 5)])]
+  rot = Defect { from: 0, to: 777, best_grade: "pulp" }
+  expect outline(job_of(even_stem(6000, [rot]), grades)) == "saw 777-3877"
+
+  // With room for two logs, the rot is sold as pulp.
+  expect outline(job_of(even_stem(6500, [rot]), grades)) == "pulp 0-3100, saw 3110-6210"
+}
+
+test "a lower grade is used if it pays more" {
+  grades: List<Grade> = [grade_of("saw", 0, [(3000, 40)]), grade_of("pulp", 0, [(3000, 41)])]
+  expect outline(job_of(even_stem(3100), grades)) == "pulp 0-3100"
+}
+
+test "there are no logs if none fits or pays" {
+  saw = grade_of("saw", 0, [(3000, 40)])
+  expect outline(job_of(even_stem(3099), [saw])) == ""
+  expect outline(job_of(even_stem(9000), [])) == ""
+  expect outline(job_of(even_stem(9000), [grade_of("free", 0, [(3000, 0)])])) == ""
+  expect outline(job_of(even_stem(5000, [Defect { from: 2500, to: 2501, best_grade: none }]), [
+    saw,
+  ])) == ""
+}
+
+test "ties go to the butt, then the better grade, then the length that's listed first" {
+  grades = ["a", "b"].map(name => grade_of(name, 0, [(4000, 40), (3000, 40)]))
+  expect outline(job_of(even_stem(5000), grades)) == "a 0-4100"
+}
+
+// The model below is written from SPEC.md and README.md, and calls none of the library's code.
+fn model_diameter(job: Job, at: Int) -> Int {
+  points = job.stem.measurements
+  next = (points[1..].find_where(point => point.at >= at) else panic("it's on the stem")) + 1
+  (below, above) = (points[next - 1], points[next])
+  (below.diameter * (above.at - at) + above.diameter * (at - below.at)) / (above.at - below.at)
+}
+
+// The log that an offer makes at `from`, if it's legal and worth something.
+fn model_log(job: Job, from: Int, rank: Size, offer: Offer) -> Log? {
+  grade = job.prices.grades[rank]
+  to = from + offer.length + job.trim
+  if job.stem.measurements.all(point => point.at < to) { return none }
+  (lower, upper) = (model_diameter(job, from), model_diameter(job, to))
+  if min(lower, upper) < grade.min_diameter { return none }
+  for defect in job.stem.defects {
+    is_permitted = job.prices.grades[..rank + 1].any(better => defect.best_grade == better.name)
+    if max(from, defect.from) < min(to, defect.to) and not is_permitted { return none }
+  }
+
+  exact = 355.0 / 113.0 / 8.0 * F64((lower * lower + upper * upper) * offer.length) / 1000.0
+  cubic_centimeters = (exact + 0.0000001).round().to_int() else panic("the stem is small")
+  volume = CubicMeters.units(cubic_centimeters)
+  value = match grade.pricing {
+    :per_log => offer.price
+    :per_cubic_meter =>
+      Money.units(offer.price.units).mul(volume, :half_up) else panic("it's cheap")
+  }
+
+  if value == 0 { return none }
+  Log {
+    from,
+    to,
+    grade: grade.name,
+    length: offer.length,
+    narrow_end: min(lower, upper),
+    volume,
+    value,
+  }
+}
+
+// Tries every plan for the wood above `start`, in the order that ties are broken.
+fn model_best(candidates: [Log], kerf: Int, start: Int) -> List<Log> {
+  var best = List<Log>()
+  for first in candidates {
+    if first.from < start { continue }
+    var logs = model_best(candidates, kerf, first.to + kerf)
+    logs.insert(0, first)
+    if logs.sum(log => log.value) > best.sum(log => log.value) { best = logs }
+  }
+
+  best
+}
+
+test "the logs are those that trying every plan finds" (small: SmallJob) {
+  job = small.job()
+
+  // Of the ways to sell one stretch, only the first that pays most can be in the answer.
+  var candidates = List<Log>()
+  for from in 0..job.stem.length() {
+    for rank, grade in job.prices.grades {
+      for offer in grade.offers {
+        log = model_log(job, from, rank, offer) else continue
+        if candidates.any(c => c.from == from and c.to == log.to and c.value >= log.value) {
+          continue
+        }
+
+        candidates.retain(c => c.from != from or c.to != log.to)
+        candidates.push(log)
+      }
+    }
+  }
+
+  expect best_logs(job) == model_best(candidates, job.kerf, 0)
+}
