@@ -2,9 +2,11 @@
 // time, it works out what the wood above each position is worth. That's the better of wasting one
 // millimeter, and cutting some log there and making the most of what's left.
 import ./job { Job }
-import ./logs { Log, is_legal, total_cents }
-import ./prices { Money, Offer, volume }
+import ./logs { Log, are_spaced, is_legal, is_legal_log, is_sold_as, qualifies, total_cents }
+import ./prices { Money, cents_for, smalian, volume }
 import ./stem { Diameter, Position }
+
+part search_proof
 
 // A log to cut: its grade's rank, and the index of one of that grade's offers.
 data Choice { rank: Size, offer: Size }
@@ -16,18 +18,28 @@ data Outlook { worth: Money, choice: Choice? }
 // grade, then of the length that's listed first, and likewise for each log after that.
 pub fn best_logs(job: Job) -> List<Log> {
   claim succeeds == job.knows_every_grade()
-  tested claim if succeeds { is_legal(job, result) }
-  tested claim if succeeds {
+  claim if succeeds { is_legal(job, result) }
+  claim if succeeds {
     every rival: List<Log> {
       if is_legal(job, rival) { total_cents(rival) <= total_cents(result) }
     }
   }
 
-  follow(job, survey(job))
+  outlooks = survey(job)
+  prove every rival: List<Log> {
+    if is_legal(job, rival) { total_cents(rival) <= outlooks[0].worth.units }
+  } by {
+    none_is_worth_more(job, outlooks, rival, 0)
+  }
+
+  follow(job, outlooks)
 }
 
 // Returns the outlook from each position, including the top.
 fn survey(job: Job) -> List<Outlook> {
+  claim succeeds == job.knows_every_grade()
+  claim if succeeds { is_surveyed(job, result, 0) }
+
   best_ranks = job.best_ranks()
   top = job.stem.length()
   diameters = List.filled_by(top + 1, at => job.stem.diameter_at(at))
@@ -36,11 +48,18 @@ fn survey(job: Job) -> List<Outlook> {
   // For each grade, how far up a log that starts at `from` can reach before a defect rules it out.
   var reaches = List.filled(job.prices.grades.size, top)
   for from in reverse 0..top {
+    invariant is_surveyed(job, outlooks, from)
+    invariant are_reaches(job, reaches, from)
+
+    spec before = reaches
     for rank, edit reach in reaches {
       if rank < best_ranks[from] { reach = from }
     }
 
-    outlooks[from] = outlook_from(job, from, diameters, reaches, outlooks)
+    proof reaches_step(job, before, reaches, from)
+    outlook = outlook_from(job, from, diameters, reaches, outlooks)
+    proof survey_step(job, outlooks, from, outlook)
+    outlooks[from] = outlook
   }
 
   outlooks
@@ -53,10 +72,32 @@ fn outlook_from(
   reaches: [Position],
   outlooks: [Outlook],
 ) -> Outlook {
+  proved require from < job.stem.length() and outlooks.size == job.stem.length() + 1
+  proved require diameters.size == outlooks.size
+  proved require every at in 0..diameters.size { diameters[at] == job.stem.diameter_at(at) }
+  proved require are_reaches(job, reaches, from)
+  claim is_best(job, outlooks, from, result)
+
   var best = Outlook { worth: outlooks[from + 1].worth, choice: none }
   for rank, grade in job.prices.grades {
+    invariant is_attained(job, outlooks, from, best)
+    invariant every r in 0..rank {
+      every i in 0..job.prices.grades[r].offers.size {
+        is_no_better(job, outlooks, from, r, i, best.worth.units)
+      }
+    }
+
     if diameters[from] < grade.min_diameter { continue }
     for index, offer in grade.offers {
+      invariant is_attained(job, outlooks, from, best)
+      invariant every r in 0..rank {
+        every i in 0..job.prices.grades[r].offers.size {
+          is_no_better(job, outlooks, from, r, i, best.worth.units)
+        }
+      }
+
+      invariant every i in 0..index { is_no_better(job, outlooks, from, rank, i, best.worth.units) }
+
       to = from + offer.length + job.trim
       if to > reaches[rank] or diameters[to] < grade.min_diameter { continue }
       value = grade.pricing.value(offer.price, volume(diameters[from], diameters[to], offer.length))
@@ -78,8 +119,17 @@ fn after_cut(job: Job, to: Position) -> Position { min(to + job.kerf, job.stem.l
 
 // Goes up from the butt, and cuts each log that the outlooks chose.
 fn follow(job: Job, outlooks: [Outlook]) -> List<Log> {
+  proved require is_surveyed(job, outlooks, 0)
+  claim is_legal(job, result)
+  claim total_cents(result) == outlooks[0].worth.units
+
   var logs = List<Log>(), at: Position = 0
   while at < job.stem.length() {
+    invariant at <= job.stem.length()
+    invariant is_legal(job, logs)
+    invariant if logs.last() is some(last) { after_cut(job, last.to) <= at }
+    invariant total_cents(logs) + outlooks[at].worth.units == outlooks[0].worth.units
+
     if outlooks[at].choice is some(choice) {
       log = log_at(job, at, choice)
       at = after_cut(job, log.to)
@@ -93,6 +143,11 @@ fn follow(job: Job, outlooks: [Outlook]) -> List<Log> {
 }
 
 fn log_at(job: Job, from: Position, choice: Choice) -> Log {
+  proved require can_cut(job, from, choice.rank, choice.offer)
+  claim is_legal_log(job, result)
+  claim result.from == from and result.to == end_of(job, from, choice.rank, choice.offer)
+  claim result.value.units == log_cents(job, from, choice.rank, choice.offer)
+
   grade = job.prices.grades[choice.rank]
   offer = grade.offers[choice.offer]
   to = from + offer.length + job.trim

@@ -1,4 +1,4 @@
-import ./prices { CubicMeters, Grade, PriceList }
+import ./prices { CubicMeters, Grade, Offer, PriceList }
 import ./samples { SmallJob, grade_of, stem_of }
 import ./stem { Defect, Stem }
 
