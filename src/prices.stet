@@ -46,7 +46,7 @@ spec fn is_unambiguous(grades: [Grade]) -> Bool {
 }
 
 // List the grades from the best to the worst.
-pub fn PriceList.new(take grades: List<Grade>) -> PriceList {
+pub fn PriceList.new(take grades: List<Grade>) -> PriceList fails PriceListProblem {
   claim succeeds == is_unambiguous(old grades)
   claim if succeeds { result.grades == old grades }
 

@@ -51,7 +51,8 @@ spec fn is_well_formed(measurements: [Measurement], defects: [Defect]) -> Bool {
 
 // The measurements run from the butt to the top, so the last one gives the stem's length. Defects
 // may come in any order, and may overlap.
-pub fn Stem.new(take measurements: List<Measurement>, take defects: List<Defect> = []) -> Stem {
+pub fn Stem.new(take measurements: List<Measurement>, take defects: List<Defect> = []) -> Stem
+    fails StemProblem {
   claim succeeds == is_well_formed(old measurements, old defects)
   claim if succeeds {
     result.measurements == old measurements and result.defects == old defects

@@ -1,0 +1,108 @@
+// Chooses where to cut a felled tree so that its logs bring the most money. This is the library's
+// front door: build a Stem and a PriceList, put them in a Job, and call `plan`.
+pub module
+
+import ./job as jobs
+import ./layout { has_fair_width, is_cut_free, lay_out, total_length, uses_of }
+import ./logs { is_legal, total_cents }
+import ./prices
+import ./search { best_logs }
+import ./stem
+
+pub type Stem = stem.Stem
+pub type Measurement = stem.Measurement
+pub type Defect = stem.Defect
+pub type StemProblem = stem.StemProblem
+pub type Position = stem.Position
+pub type Diameter = stem.Diameter
+
+pub type PriceList = prices.PriceList
+pub type Grade = prices.Grade
+pub type Offer = prices.Offer
+pub type Pricing = prices.Pricing
+pub type PriceListProblem = prices.PriceListProblem
+pub type LogLength = prices.LogLength
+pub type Price = prices.Price
+pub type Money = prices.Money
+pub type CubicMeters = prices.CubicMeters
+
+pub type Job = jobs.Job
+pub type UnknownGrade = jobs.UnknownGrade
+pub type Log = logs.Log
+pub type Span = layout.Span
+
+// Where the stem's length went. `logs` counts only the length that's paid for.
+pub data Lengths { logs: Int, trim: Int, kerf: Int, waste: Int }
+
+// Each list runs from the butt upward. A cut's span is the wood that it destroys.
+pub data Plan {
+  logs: List<Log>,
+  cuts: List<Span>,
+  waste: List<Span>,
+  lengths: Lengths,
+  value: Money,
+}
+
+// Returns the most valuable plan. It fails only if a defect names a grade that isn't listed.
+pub fn plan(job: Job) -> Plan fails UnknownGrade {
+  spec top = job.stem.length()
+
+  claim succeeds == job.knows_every_grade()
+
+  // The plan is legal, and no legal plan is worth more.
+  claim if succeeds {
+    is_legal(job, result.logs) and result.value.units == total_cents(result.logs)
+  }
+
+  claim if succeeds {
+    every rival: List<Log> {
+      if is_legal(job, rival) { total_cents(rival) <= result.value.units }
+    }
+  }
+
+  // Nobody is sold defective wood as a better grade than the defect permits.
+  claim if succeeds {
+    every log in result.logs {
+      every defect in job.stem.defects {
+        if max(log.from, defect.from) < min(log.to, defect.to) {
+          defect.best_grade is some(name)
+            and job.prices.rank_of(name) is some(permitted)
+            and job.prices.rank_of(log.grade) is some(sold)
+            and sold >= permitted
+        }
+      }
+    }
+  }
+
+  // The plan can be sawn.
+  claim if succeeds {
+    (every log in result.logs { is_cut_free(log, result.cuts, top) })
+      and every index in 0..result.cuts.size { has_fair_width(result.cuts, index, job.kerf, top) }
+  }
+
+  // No wood is lost or counted twice.
+  claim if succeeds {
+    every at in 0..top { uses_of(at, result.logs, result.cuts, result.waste) == 1 }
+  }
+
+  claim if succeeds {
+    result.lengths.logs == result.logs.sum(log => log.length)
+      and result.lengths.trim == result.logs.size * job.trim
+      and result.lengths.kerf == total_length(result.cuts)
+      and result.lengths.waste == total_length(result.waste)
+      and result.lengths.logs + result.lengths.trim + result.lengths.kerf + result.lengths.waste
+        == top
+  }
+
+  chosen = best_logs(job)
+  around = lay_out(chosen, job.kerf, job.stem.length())
+  lengths = Lengths {
+    logs: chosen.sum(log => Int(log.length)),
+    trim: chosen.size * job.trim,
+    kerf: around.cuts.sum(cut => cut.length()),
+    waste: around.waste.sum(span => span.length()),
+  }
+
+  value = chosen.sum(log => log.value)
+  Plan { logs: chosen, cuts: around.cuts, waste: around.waste, lengths, value }
+}

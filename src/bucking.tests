@@ -1,0 +1,82 @@
+import ./samples { SmallJob, grade_of, stem_of }
+
+test "a whole plan, worked out by hand" {
+  saw = Grade {
+    name: "saw",
+    min_diameter: 250,
+    pricing: :per_cubic_meter,
+    offers: [Offer { length: 4000, price: 100 }],
+  }
+
+  rot = Defect { from: 0, to: 1000, best_grade: none }
+  job = Job {
+    stem: stem_of([(0, 420), (8500, 250)], [rot]),
+    prices: PriceList.new([saw, grade_of("pulp", 80, [(3000, 9.50)])]),
+    kerf: 8,
+    trim: 100,
+  }
+
+  // The saw log's ends are 400 and 318 mm, so it has pi / 8 * (0.16 + 0.101124) * 4 cubic meters.
+  expect plan(job) == Plan {
+    logs: [
+      Log {
+        from: 1000,
+        to: 5100,
+        grade: "saw",
+        length: 4000,
+        narrow_end: 318,
+        volume: 0.410173,
+        value: 41.02,
+      },
+      Log {
+        from: 5108,
+        to: 8208,
+        grade: "pulp",
+        length: 3000,
+        narrow_end: 255,
+        volume: 0.194992,
+        value: 9.50,
+      },
+    ],
+    cuts: [
+      Span { from: 992, to: 1000 },
+      Span { from: 5100, to: 5108 },
+      Span { from: 8208, to: 8216 },
+    ],
+    waste: [Span { from: 0, to: 992 }, Span { from: 8216, to: 8500 }],
+    lengths: Lengths { logs: 7000, trim: 200, kerf: 24, waste: 1276 },
+    value: 50.52,
+  }
+}
+
+test "the pieces follow one another from the butt to the top" (small: SmallJob) {
+  job = small.job()
+  planned = plan(job)
+  pieces =
+    planned.logs.map(log => Span { from: log.from, to: log.to }) + planned.cuts + planned.waste
+  var end = 0
+  for piece in pieces.sorted_by(piece => (piece.from, piece.to)) {
+    expect piece.from == end
+    end = piece.to
+  }
+
+  expect end == job.stem.length()
+  expect planned.cuts.is_sorted_by(cut => cut.from)
+  expect planned.waste.is_sorted_by(span => span.from)
+}
+
+test "every cut is against a log" (small: SmallJob) {
+  planned = plan(small.job())
+  for cut in planned.cuts {
+    expect planned.logs.any(log => log.to == cut.from or log.from == cut.to)
+  }
+}
+
+test "a thinner saw, or one defect fewer, never brings less" (small: SmallJob) {
+  job = small.job()
+  value = plan(job).value
+  expect plan(Job { ..job, kerf: job.kerf / 2 }).value >= value
+  sounder =
+    Stem.new(job.stem.measurements, job.stem.defects.first_items(max(job.stem.defects.size - 1, 0)))
+  expect plan(Job { ..job, stem: sounder }).value >= value
+}
