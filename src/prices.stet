@@ -1,4 +1,5 @@
 // A mill's price list, and what a log is worth by it.
+import json { Json }
 import ./stem { Diameter, Position, max_length }
 
 // An amount in any one currency.
@@ -16,6 +17,9 @@ pub data Offer { length: LogLength, price: Price }
 
 // `min_diameter` is for a log's narrow end, and a log of exactly that diameter qualifies.
 pub data Grade { name: Text, min_diameter: Diameter, pricing: Pricing, offers: List<Offer> }
+
+Offer is Json { length as "length_mm" }
+Grade is Json { min_diameter as "min_diameter_mm" }
 
 // An index is into the list that the caller gave.
 pub type PriceListProblem = repeated_name(grade: Size) | repeated_length(grade: Size, offer: Size)

@@ -1,5 +1,6 @@
 // A felled tree's stem: its measured diameters and its defects. Every distance is in whole
 // millimeters, and positions count from the butt.
+import json { Json }
 
 // No tree comes near these (the records are about 116 m and 12 m). They bound the search's tables,
 // and keep volumes and money within an Int.
@@ -10,6 +11,11 @@ pub type Position = Int where 0 <= it <= max_length
 pub type Diameter = Int where 0 <= it <= max_diameter
 
 pub data Measurement { at: Position, diameter: Diameter }
+
+Measurement is Json {
+  at as "at_mm"
+  diameter as "diameter_mm"
+}
 
 // A log that shares any of the wood between `from` and `to` is held to `best_grade` or lower. If
 // that's none, no log may include the wood.
