@@ -2,6 +2,7 @@
 // front door: build a Stem and a PriceList, put them in a Job, and call `plan`.
 pub module
 
+import json { Json }
 import ./job as jobs
 import ./layout { has_fair_width, is_cut_free, lay_out, total_length, uses_of }
 import ./logs { is_legal, total_cents }
@@ -42,6 +43,8 @@ pub data Plan {
   lengths: Lengths,
   value: Money,
 }
+
+Plan is Json { lengths as "lengths_mm" }
 
 // Returns the most valuable plan. It fails only if a defect names a grade that isn't listed.
 pub fn plan(job: Job) -> Plan fails UnknownGrade {

@@ -1,8 +1,14 @@
 // Places the cuts around a set of logs, and accounts for the rest of the stem as waste.
+import json { Json }
 import ./logs { Log, are_spaced }
 import ./stem { Position }
 
 pub data Span { from: Position, to: Position }
+
+Span is Json {
+  from as "from_mm"
+  to as "to_mm"
+}
 
 pub fn Span.length(self) -> Int { @to - @from }
 

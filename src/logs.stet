@@ -1,4 +1,5 @@
 // What makes a set of logs legal, and what it's worth. The search is proved against these rules.
+import json { Json }
 import ./job { Job }
 import ./prices { CubicMeters, Grade, LogLength, Money, Offer, cents_for, smalian }
 import ./stem { Diameter, Position }
@@ -12,6 +13,14 @@ pub data Log {
   narrow_end: Diameter,
   volume: CubicMeters,
   value: Money,
+}
+
+Log is Json {
+  from as "from_mm"
+  to as "to_mm"
+  length as "length_mm"
+  narrow_end as "narrow_end_mm"
+  volume as "volume_m3"
 }
 
 // Whether the stretch from `from` to `to` lies on the stem, and is thick and sound enough for the

@@ -1,4 +1,4 @@
-// buck PRICES STEM --kerf MM --trim MM
+// buck PRICES STEM --kerf MM --trim MM [--json]
 //
 // Exits with 1 for a mistake in a file, 2 for a wrong command line or a file that can't be read,
 // and 3 if the output was lost.
@@ -15,10 +15,11 @@ data Options {
   stem: cli.File,    // the stem's measurements and defects, in JSON
   kerf: Position,    // the wood that a cut destroys
   trim: Position,    // the unpaid length that every log needs
+  as_json: Bool,     // print JSON in place of a table
 }
 
 Options is cli.Cli {
-  prices as "PRICES", stem as "STEM", kerf as "--kerf MM", trim as "--trim MM"
+  prices as "PRICES", stem as "STEM", kerf as "--kerf MM", trim as "--trim MM", as_json as "--json"
 }
 
 // The ways that a run can fail. Each one holds the message for the user.
@@ -36,7 +37,7 @@ fn run(options: Options) {
   job = Job { stem, prices, kerf: options.kerf, trim: options.trim }
   plan = bucking.plan(job) catch e { fail Failure.invalid("{options.stem}: {e}") }
 
-  output = report.table_of(plan)
+  output = if options.as_json { report.json_of(plan) } else { report.table_of(plan) }
   io.with_stdout(add => add(output)) catch e {
     fail Failure.write_failed("the output is incomplete: {e.text()}")
   }

@@ -46,6 +46,20 @@ test "a cut with no kerf is listed between the pieces that it parts" with scenar
   })
 }
 
+test "the plan in JSON" with scenarios {
+  with_tool(() => {
+    write_short_stem("")
+    expected = [
+      `{"logs":[{"from_mm":0,"to_mm":2500,"grade":"post","length_mm":2400,"narrow_end_mm":200,`,
+      `"volume_m3":0.075398,"value":3.25}],"cuts":[{"from_mm":2500,"to_mm":2508}],`,
+      `"waste":[{"from_mm":2508,"to_mm":3000}],`,
+      `"lengths_mm":{"logs":2400,"trim":100,"kerf":8,"waste":492},"value":3.25}`,
+    ]
+    expect run_command("prices short --kerf 8 --trim 100 --json")
+      == CommandResult { stdout: "{expected.join("")}\n" }
+  })
+}
+
 test "a worthless stem isn't an error" with scenarios {
   with_tool(() => {
     write_short_stem(`{"from_mm": 0, "to_mm": 3000, "best_grade": null}`)

@@ -1,4 +1,5 @@
-// Writes a plan as a table for people, with a row for each piece from the butt upward.
+// Writes a plan as JSON for programs, or as a table for people.
+import json
 import unicode { Align }
 import ./bucking { Log, Plan, Span }
 
@@ -10,6 +11,9 @@ const alignments: List<Align> = [:left, :right, :right, :left, :right, :right, :
 
 data Row { span: Span, cells: List<Text> }
 
+pub fn json_of(plan: Plan) -> Text { "{json.encode(plan)}\n" }
+
+// The table has a row for each piece, from the butt upward.
 pub fn table_of(plan: Plan) -> Text {
   var rows = plan.logs.map(log_row)
   for cut in plan.cuts { rows.push(span_row("cut", cut)) }
