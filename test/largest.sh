@@ -1,0 +1,43 @@
+#!/bin/sh
+# Plans the longest and thickest stem that's allowed, with price lists whose best plans are known.
+set -eu
+
+expect_ending() {
+  tail -n 2 out > ending
+  printf '%s\nvalue %s\n' "$1" "$2" | diff - ending
+}
+
+# Prints a stem that's measured at every millimeter. Its 1,000 defects overlap, and hold all of the
+# upper half to the grade g19.
+awk 'BEGIN {
+  printf "{\"measurements\": ["
+  for (at = 0; at <= 200000; at++) printf "%s{\"at_mm\": %d, \"diameter_mm\": 20000}", at ? "," : "", at
+  printf "], \"defects\": ["
+  for (i = 0; i < 1000; i++)
+    printf "%s{\"from_mm\": %d, \"to_mm\": 200000, \"best_grade\": \"g19\"}", i ? "," : "", 100000 + i
+  print "]}"
+}' > stem.json
+
+# 20 grades of 50 lengths each. With trim and kerf, the shortest takes 2 m. It pays the most for the
+# wood that it takes, which is 200 as g0 and 10 as g19.
+awk 'BEGIN {
+  printf "{\"grades\": ["
+  for (g = 0; g < 20; g++) {
+    printf "%s{\"name\": \"g%d\", \"min_diameter_mm\": 0, \"pricing\": \"per_log\", \"offers\": [", g ? "," : "", g
+    for (i = 0; i < 50; i++) printf "%s{\"length_mm\": %d, \"price\": %d}", i ? "," : "", 1890 + 100 * i, 200 - 10 * g
+    printf "]}"
+  }
+  print "]}"
+}' > many.json
+
+"$PROGRAM" many.json stem.json --kerf 10 --trim 100 > out
+expect_ending 'logs 189000 + trim 10000 + kerf 1000 + waste 0 = 200000 mm' 10500.00
+
+# The most logs and the most money that the limits allow.
+cat > slices.json <<END
+{"grades": [{"name": "g19", "min_diameter_mm": 20000, "pricing": "per_log",
+  "offers": [{"length_mm": 1, "price": 10000000000}]}]}
+END
+
+"$PROGRAM" slices.json stem.json --kerf 0 --trim 0 > out
+expect_ending 'logs 200000 + trim 0 + kerf 0 + waste 0 = 200000 mm' 2000000000000000.00
