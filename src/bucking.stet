@@ -2,9 +2,12 @@
 // front door: build a Stem and a PriceList, put them in a Job, and call `plan`.
 pub module
 
+// A forester's program shouldn't crash on any job that it can build.
+must not panic
+
 import json { Json }
 import ./job as jobs
-import ./layout { has_fair_width, is_cut_free, lay_out, total_length, uses_of }
+import ./layout { has_fair_width, is_cut_free, lay_out, length_of, total_length, uses_of }
 import ./logs { is_legal, total_cents }
 import ./prices
 import ./search { best_logs }
@@ -51,6 +54,7 @@ pub fn plan(job: Job) -> Plan fails UnknownGrade {
   spec top = job.stem.length()
 
   claim succeeds == job.knows_every_grade()
+  claim terminates
 
   // The plan is legal, and no legal plan is worth more.
   claim if succeeds {
@@ -99,11 +103,20 @@ pub fn plan(job: Job) -> Plan fails UnknownGrade {
 
   chosen = best_logs(job)
   around = lay_out(chosen, job.kerf, job.stem.length())
+
+  // Each total is a part of the stem's length, so none overflows.
+  prove every log in chosen { log.to - log.from == log.length + job.trim }
+  prove chosen.sum(log => log.to - log.from)
+    == chosen.sum(log => log.length) + chosen.size * job.trim
+  prove total_length(around.cuts) >= 0 and total_length(around.waste) >= 0
+  prove chosen.sum(log => log.length) >= 0 and chosen.size * job.trim >= 0
+  prove total_length(around.waste) <= top and chosen.sum(log => log.length) <= top
+
   lengths = Lengths {
-    logs: chosen.sum(log => Int(log.length)),
+    logs: chosen.sum(log => log.length),
     trim: chosen.size * job.trim,
-    kerf: around.cuts.sum(cut => cut.length()),
-    waste: around.waste.sum(span => span.length()),
+    kerf: length_of(around.cuts),
+    waste: length_of(around.waste),
   }
 
   value = chosen.sum(log => log.value)

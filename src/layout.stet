@@ -1,16 +1,14 @@
 // Places the cuts around a set of logs, and accounts for the rest of the stem as waste.
 import json { Json }
 import ./logs { Log, are_spaced }
-import ./stem { Position }
+import ./stem { Position, max_length }
 
-pub data Span { from: Position, to: Position }
+pub data Span { from: Position, to: Position } where from <= to
 
 Span is Json {
   from as "from_mm"
   to as "to_mm"
 }
-
-pub fn Span.length(self) -> Int { @to - @from }
 
 // Both lists run from the butt upward. A cut's span is the wood that it destroys.
 pub data Layout { cuts: List<Span>, waste: List<Span> }
@@ -23,6 +21,13 @@ pub spec fn uses_of(at: Int, logs: [Log], cuts: [Span], waste: [Span]) -> Int {
 }
 
 pub spec fn total_length(spans: [Span]) -> Int { spans.sum(span => span.to - span.from) }
+
+pub fn length_of(spans: [Span]) -> Int {
+  proved require total_length(spans) <= max_length
+  claim result == total_length(spans)
+
+  spans.sum(span => span.to - span.from)
+}
 
 // Each end of the log is one of the stem's own ends, or has a cut against it.
 pub spec fn is_cut_free(log: Log, cuts: [Span], top: Int) -> Bool {

@@ -10,6 +10,11 @@ pub type CubicMeters = Decimal(6)
 pub type Price = Money where 0 <= it <= 10_000_000_000
 pub type LogLength = Int where 1 <= it <= max_length
 
+// The highest price, and the most that a millimeter of the thickest stem holds. No millimeter can
+// bring more than `max_cents`, however it's priced.
+pub const max_cents = 1_000_000_000_000
+const max_cubic_centimeters_per_mm = 314_160
+
 pub type Pricing = per_log | per_cubic_meter
 
 // A length that the mill buys, not counting trim, and what it pays.
@@ -86,6 +91,7 @@ pub spec fn smalian(lower: Int, upper: Int, length: Int) -> Int {
 // The volume that's paid for, from the diameters of a log's ends and its length without trim.
 pub fn volume(lower: Diameter, upper: Diameter, length: LogLength) -> CubicMeters {
   claim result.units == smalian(lower, upper, length)
+  claim 0 <= result.units <= length * max_cubic_centimeters_per_mm
 
   CubicMeters.units(((lower * lower + upper * upper) * length * 355 + 452_000) / 904_000)
 }
@@ -100,8 +106,9 @@ pub spec fn cents_for(pricing: Pricing, price_in_cents: Int, cubic_centimeters: 
 }
 
 pub fn Pricing.value(self, price: Price, paid_volume: CubicMeters) -> Money {
-  require paid_volume >= 0
+  require 0 <= paid_volume.units <= max_length * max_cubic_centimeters_per_mm
   claim result.units == cents_for(self, price.units, paid_volume.units)
+  claim 0 <= result.units <= max(max_cents, paid_volume.units * (max_cents / 1_000_000))
 
   match self {
     :per_log => price

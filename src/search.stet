@@ -3,7 +3,7 @@
 // millimeter, and cutting some log there and making the most of what's left.
 import ./job { Job }
 import ./logs { Log, are_spaced, is_legal, is_legal_log, is_sold_as, qualifies, total_cents }
-import ./prices { Money, cents_for, smalian, volume }
+import ./prices { Money, max_cents, cents_for, smalian, volume }
 import ./stem { Diameter, Position }
 
 part search_proof
@@ -19,6 +19,11 @@ data Outlook { worth: Money, choice: Choice? }
 pub fn best_logs(job: Job) -> List<Log> {
   claim succeeds == job.knows_every_grade()
   claim if succeeds { is_legal(job, result) }
+  claim if succeeds { total_cents(result) <= job.stem.length() * max_cents }
+  claim if succeeds {
+    every log in result { log.value >= 0 }
+  }
+
   claim if succeeds {
     every rival: List<Log> {
       if is_legal(job, rival) { total_cents(rival) <= total_cents(result) }
@@ -38,7 +43,7 @@ pub fn best_logs(job: Job) -> List<Log> {
 // Returns the outlook from each position, including the top.
 fn survey(job: Job) -> List<Outlook> {
   claim succeeds == job.knows_every_grade()
-  claim if succeeds { is_surveyed(job, result, 0) }
+  claim if succeeds { is_surveyed(job, result, 0) and are_bounded(result) }
 
   best_ranks = job.best_ranks()
   top = job.stem.length()
@@ -50,6 +55,7 @@ fn survey(job: Job) -> List<Outlook> {
   for from in reverse 0..top {
     invariant is_surveyed(job, outlooks, from)
     invariant are_reaches(job, reaches, from)
+    invariant are_bounded(outlooks)
 
     spec before = reaches
     for rank, edit reach in reaches {
@@ -75,12 +81,14 @@ fn outlook_from(
   proved require from < job.stem.length() and outlooks.size == job.stem.length() + 1
   proved require diameters.size == outlooks.size
   proved require every at in 0..diameters.size { diameters[at] == job.stem.diameter_at(at) }
-  proved require are_reaches(job, reaches, from)
+  proved require are_reaches(job, reaches, from) and are_bounded(outlooks)
+  claim is_bounded(result, job.stem.length() - from)
   claim is_best(job, outlooks, from, result)
 
   var best = Outlook { worth: outlooks[from + 1].worth, choice: none }
   for rank, grade in job.prices.grades {
     invariant is_attained(job, outlooks, from, best)
+    invariant is_bounded(best, job.stem.length() - from)
     invariant every r in 0..rank {
       every i in 0..job.prices.grades[r].offers.size {
         is_no_better(job, outlooks, from, r, i, best.worth.units)
@@ -90,6 +98,7 @@ fn outlook_from(
     if diameters[from] < grade.min_diameter { continue }
     for index, offer in grade.offers {
       invariant is_attained(job, outlooks, from, best)
+      invariant is_bounded(best, job.stem.length() - from)
       invariant every r in 0..rank {
         every i in 0..job.prices.grades[r].offers.size {
           is_no_better(job, outlooks, from, r, i, best.worth.units)
@@ -120,13 +129,13 @@ fn after_cut(job: Job, to: Position) -> Position { min(to + job.kerf, job.stem.l
 // Goes up from the butt, and cuts each log that the outlooks chose.
 fn follow(job: Job, outlooks: [Outlook]) -> List<Log> {
   proved require is_surveyed(job, outlooks, 0)
-  claim is_legal(job, result)
+  claim is_legal(job, result) and every log in result { log.value >= 0 }
   claim total_cents(result) == outlooks[0].worth.units
 
   var logs = List<Log>(), at: Position = 0
   while at < job.stem.length() {
     invariant at <= job.stem.length()
-    invariant is_legal(job, logs)
+    invariant is_legal(job, logs) and every log in logs { log.value >= 0 }
     invariant if logs.last() is some(last) { after_cut(job, last.to) <= at }
     invariant total_cents(logs) + outlooks[at].worth.units == outlooks[0].worth.units
 
@@ -144,7 +153,7 @@ fn follow(job: Job, outlooks: [Outlook]) -> List<Log> {
 
 fn log_at(job: Job, from: Position, choice: Choice) -> Log {
   proved require can_cut(job, from, choice.rank, choice.offer)
-  claim is_legal_log(job, result)
+  claim is_legal_log(job, result) and result.value >= 0
   claim result.from == from and result.to == end_of(job, from, choice.rank, choice.offer)
   claim result.value.units == log_cents(job, from, choice.rank, choice.offer)
 

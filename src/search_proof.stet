@@ -79,6 +79,15 @@ spec fn is_surveyed(job: Job, outlooks: [Outlook], start: Int) -> Bool {
     and every from in start..job.stem.length() { is_best(job, outlooks, from, outlooks[from]) }
 }
 
+// This is why no total overflows.
+spec fn is_bounded(outlook: Outlook, length_above: Int) -> Bool {
+  0 <= outlook.worth.units <= length_above * max_cents
+}
+
+spec fn are_bounded(outlooks: [Outlook]) -> Bool {
+  every at, outlook in outlooks { is_bounded(outlook, outlooks.size - 1 - at) }
+}
+
 // A log from `from` is on the stem and sound for a grade just if it ends within that grade's reach.
 spec fn are_reaches(job: Job, reaches: [Position], from: Int) -> Bool {
   reaches.size == job.prices.grades.size and every rank in 0..reaches.size {

@@ -79,7 +79,11 @@ pub fn Stem.new(take measurements: List<Measurement>, take defects: List<Defect>
   Stem { measurements, defects }
 }
 
-pub fn Stem.length(self) -> Position { @measurements[@measurements.size - 1].at }
+pub fn Stem.length(self) -> Position {
+  claim @measurements.map(measured => measured.at).max() == result
+
+  @measurements[@measurements.size - 1].at
+}
 
 // The diameter at `at` on the straight line between two measurements, rounded down.
 spec fn on_line(below: Measurement, above: Measurement, at: Int) -> Int {
