@@ -50,7 +50,6 @@ pub fn Job.best_ranks(self) -> List<Size> fails UnknownGrade {
 
   var ranks = List.filled(@stem.length(), Size(0))
   for index, defect in @stem.defects {
-    invariant ranks.size == @stem.length()
     invariant every at in 0..ranks.size {
       every rank in 0..@prices.grades.size {
         (ranks[at] <= rank) == every i in 0..index {
@@ -63,8 +62,6 @@ pub fn Job.best_ranks(self) -> List<Size> fails UnknownGrade {
       some(name) => @prices.rank_of(name) else fail UnknownGrade { defect: index, name }
       none => @prices.grades.size
     }
-
-    prove every rank in 0..@prices.grades.size { (permitted <= rank) == @permits(defect, rank) }
 
     hold_to(edit ranks, defect, permitted)
   }

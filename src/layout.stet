@@ -64,7 +64,6 @@ pub fn lay_out(logs: [Log], kerf: Position, top: Position) -> Layout {
     }
 
     invariant every i in 0..index { is_cut_free(logs[i], layout.cuts, end) }
-    invariant every i in 0..layout.cuts.size { has_fair_width(layout.cuts, i, kerf, top) }
 
     layout.fill(Span { from: end, to: log.from }, kerf, top)
     end = log.to

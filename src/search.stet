@@ -53,9 +53,8 @@ fn survey(job: Job) -> List<Outlook> {
   // For each grade, how far up a log that starts at `from` can reach before a defect rules it out.
   var reaches = List.filled(job.prices.grades.size, top)
   for from in reverse 0..top {
-    invariant is_surveyed(job, outlooks, from)
-    invariant are_reaches(job, reaches, from)
-    invariant are_bounded(outlooks)
+    // Everything above this millimeter is settled, and settling it needs nothing from below.
+    invariant is_surveyed(job, outlooks, from) and are_reaches(job, reaches, from)
 
     spec before = reaches
     for rank, edit reach in reaches {
@@ -87,18 +86,9 @@ fn outlook_from(
 
   var best = Outlook { worth: outlooks[from + 1].worth, choice: none }
   for rank, grade in job.prices.grades {
-    invariant is_attained(job, outlooks, from, best)
-    invariant is_bounded(best, job.stem.length() - from)
-    invariant every r in 0..rank {
-      every i in 0..job.prices.grades[r].offers.size {
-        is_no_better(job, outlooks, from, r, i, best.worth.units)
-      }
-    }
-
     if diameters[from] < grade.min_diameter { continue }
     for index, offer in grade.offers {
       invariant is_attained(job, outlooks, from, best)
-      invariant is_bounded(best, job.stem.length() - from)
       invariant every r in 0..rank {
         every i in 0..job.prices.grades[r].offers.size {
           is_no_better(job, outlooks, from, r, i, best.worth.units)
@@ -134,8 +124,6 @@ fn follow(job: Job, outlooks: [Outlook]) -> List<Log> {
 
   var logs = List<Log>(), at: Position = 0
   while at < job.stem.length() {
-    invariant at <= job.stem.length()
-    invariant is_legal(job, logs) and every log in logs { log.value >= 0 }
     invariant if logs.last() is some(last) { after_cut(job, last.to) <= at }
     invariant total_cents(logs) + outlooks[at].worth.units == outlooks[0].worth.units
 

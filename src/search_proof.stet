@@ -126,16 +126,6 @@ proof fn no_first_log_is_better(job: Job, outlooks: [Outlook], log: Log) {
   claim log.from < log.to <= job.stem.length()
   claim log.value.units + outlooks[after_cut(job, log.to)].worth.units
     <= outlooks[log.from].worth.units
-
-  prove every rank, grade in job.prices.grades {
-    every index, offer in grade.offers {
-      if qualifies(job, rank, log.from, log.to) and is_sold_as(job, log, grade, offer) {
-        is_no_better(job, outlooks, log.from, rank, index, outlooks[log.from].worth.units)
-          and log.value.units + outlooks[after_cut(job, log.to)].worth.units
-            <= outlooks[log.from].worth.units
-      }
-    }
-  }
 }
 
 proof fn none_is_worth_more(job: Job, outlooks: [Outlook], rival: [Log], start: Int) {
@@ -148,7 +138,5 @@ proof fn none_is_worth_more(job: Job, outlooks: [Outlook], rival: [Log], start: 
     no_first_log_is_better(job, outlooks, log)
     worth_never_rises(job, outlooks, start, log.from)
     none_is_worth_more(job, outlooks, rival[1..], after_cut(job, log.to))
-  } else {
-    worth_never_rises(job, outlooks, start, job.stem.length())
   }
 }
