@@ -1,7 +1,7 @@
 // Reads the command's two JSON files. An unknown field is refused, since a misspelled "defects"
 // would otherwise pass a rotten stem as sound.
 import json { Json }
-import ./bucking { Defect, Grade, Measurement, Position, PriceList, Stem }
+import /bucking { Defect, Grade, Measurement, Position, PriceList, Stem }
 
 data PriceFile { grades: List<Grade> }
 data StemFile { measurements: List<Measurement>, defects: List<DefectEntry> = [] }

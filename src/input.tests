@@ -1,4 +1,4 @@
-import ./bucking { Offer }
+import /bucking { Offer }
 
 const ends =
   `"measurements": [{"at_mm": 0, "diameter_mm": 300}, {"at_mm": 900, "diameter_mm": 250}]`

@@ -5,7 +5,7 @@
 import cli
 import io
 import system
-import ./bucking { Job, Position }
+import /bucking { Job, Position }
 import ./input
 import ./report
 

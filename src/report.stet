@@ -1,7 +1,7 @@
 // Writes a plan as JSON for programs, or as a table for people.
 import json
 import unicode { Align }
-import ./bucking { Log, Plan, Span }
+import /bucking { Log, Plan, Span }
 
 const headings: List<Text> = [
   "piece", "from mm", "to mm", "grade", "length mm", "narrow end mm", "m3", "value",

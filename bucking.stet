@@ -6,12 +6,12 @@ pub module
 must not panic
 
 import json { Json }
-import ./job as jobs
-import ./layout { has_fair_width, is_cut_free, lay_out, length_of, total_length, uses_of }
-import ./logs { is_legal, total_cents }
-import ./prices
-import ./search { best_logs }
-import ./stem
+import ./src/job as jobs
+import ./src/layout { has_fair_width, is_cut_free, lay_out, length_of, total_length, uses_of }
+import ./src/logs { is_legal, total_cents }
+import ./src/prices
+import ./src/search { best_logs }
+import ./src/stem
 
 pub type Stem = stem.Stem
 pub type Measurement = stem.Measurement

@@ -1,4 +1,4 @@
-import ./samples { SmallJob, grade_of, stem_of }
+import ./src/samples { SmallJob, grade_of, stem_of }
 
 test "a whole plan, worked out by hand" {
   saw = Grade {
