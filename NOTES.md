@@ -24,3 +24,14 @@
 6. Each log is valued as the price list says, trim is never paid for, and the plan's value is the
    sum of its logs'.
 7. Input that makes no sense is refused with a reason, and never guessed at.
+
+## Other rules
+
+- Measurements that are out of order or at the same position are refused, and not sorted or averaged.
+- A defect has to be at least 1 mm long and lie on the stem. Defects may overlap and come in any order.
+- Grade names are compared exactly, and a defect that names an unlisted one is refused.
+- A price list may not repeat a grade's name, or a length within one grade.
+- A stem that yields no log, even because the price list is empty, gets a plan that's all waste.
+- With a kerf of 0, cuts are still listed, with no width.
+- In the command's files, an unknown field is refused. `defects` may be left out, but a defect's
+  `best_grade` may not.
