@@ -31,7 +31,7 @@ prints
 Add `--json` for the same plan in JSON. [examples/prices.json](examples/prices.json) and
 [examples/stem.json](examples/stem.json) show every field of the two files. The command exits with 1
 for a mistake in a file, 2 for a wrong command line or a file that can't be read, and 3 if its output
-was lost.
+was lost. If a pipe's reader leaves early, as `head` does, it exits with 141 like other tools.
 
 ## The library
 

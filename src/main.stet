@@ -37,7 +37,10 @@ fn run(options: Options) {
   job = Job { stem, prices, kerf: options.kerf, trim: options.trim }
   plan = bucking.plan(job) catch e { fail Failure.invalid("{options.stem}: {e}") }
 
-  output = if options.as_json { report.json_of(plan) } else { report.table_of(plan) }
+  print(if options.as_json { report.json_of(plan) } else { report.table_of(plan) })
+}
+
+fn print(output: Str) {
   io.with_stdout(add => add(output)) catch e {
     fail Failure.write_failed("the output is incomplete: {e.text()}")
   }
@@ -48,15 +51,22 @@ fn report_error(exit_code: u8, message: Str) -> u8 {
   io.report(exit_code, "buck: {system.unquoted_line(message)}")
 }
 
+fn report_failure(failure: Failure) -> u8 {
+  match failure {
+    :invalid(message) => report_error(1, message)
+    :read_failed(message) => report_error(2, message)
+    :write_failed(message) => report_error(3, message)
+  }
+}
+
 fn main() -> u8 {
-  options = cli.read<Options>("buck") catch e { return cli.report(e) }
-  run(options) catch failure {
-    return match failure {
-      :invalid(message) => report_error(1, message)
-      :read_failed(message) => report_error(2, message)
-      :write_failed(message) => report_error(3, message)
-    }
+  // The help is printed here, so that losing it has the same exit code as losing a plan.
+  options = cli.read<Options>("buck", prints_help: false) catch e {
+    if e.reason is not :help { return cli.report(e) }
+    print(e.help.map(line => "{line}\n").join("")) catch failure { return report_failure(failure) }
+    return 0
   }
 
+  run(options) catch failure { return report_failure(failure) }
   0
 }

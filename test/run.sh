@@ -33,3 +33,20 @@ expect_text err 'no such file or folder'
 
 expect_exit 0 "$PROGRAM" --help
 expect_text out usage
+
+# Runs a command whose standard output is closed, or is on a full disk.
+with_closed_output() { "$@" >&-; }
+with_full_disk() { "$@" > /dev/full; }
+
+expect_lost_output() {
+  expect_exit 3 "$@"
+  expect_text err 'buck: the output is incomplete'
+}
+
+for loss in with_closed_output with_full_disk; do
+  # Some systems have no such device.
+  if [ "$loss" = with_full_disk ] && [ ! -c /dev/full ]; then continue; fi
+  expect_lost_output "$loss" "$PROGRAM" prices.json stem.json --kerf 8 --trim 100
+  expect_lost_output "$loss" "$PROGRAM" prices.json stem.json --kerf 8 --trim 100 --json
+  expect_lost_output "$loss" "$PROGRAM" --help
+done
