@@ -88,6 +88,10 @@ Proved of `plan`, for every job, where "legal" is as [src/logs.stet](src/logs.st
 - No log that shares wood with a defect, even by its trim, is sold above what the defect permits.
 - Diameters, volumes and values follow the formulas above, and the plan's value is its logs' sum.
 - Every log has a cut at each end that needs one, and each cut is as wide as described above.
+- Every cut is against an end of a log that needs one, and the waste is just the wood that's a whole
+  kerf or more from every log.
+- Logs, cuts and waste are each listed from the butt upward. No cut is listed twice, and no stretch of
+  waste is empty or split in two.
 - Every millimeter is in exactly one log, cut or stretch of waste, and the four totals add up to the
   stem's length.
 - It always ends, never overflows or panics, and fails only if a defect names an unlisted grade.
@@ -97,8 +101,7 @@ to a top, or that have an empty or overhanging defect, and `PriceList.new` just 
 a name or a grade's length.
 
 Only tested: how ties are broken and that worthless logs aren't cut (against trying every plan on
-small stems), that cuts and waste are listed in order and no cut is needless, and all of the command:
-reading the files, the table, the JSON and the exit codes.
+small stems), and all of the command: reading the files, the table, the JSON and the exit codes.
 
 Checked at run time: the range of a number that a caller puts in a record, and that
 `Stem.diameter_at` is asked about a position on the stem. Either mistake panics, so test a number from

@@ -7,7 +7,10 @@ must not panic
 
 import json { Json }
 import ./src/job as jobs
-import ./src/layout { has_fair_width, is_cut_free, lay_out, length_of, total_length, uses_of }
+import ./src/layout {
+  are_in_order, are_whole_and_in_order, frees_a_log, has_fair_width, is_clear_of, is_cut_free,
+  lay_out, length_of, total_length, uses_of,
+}
 import ./src/logs { is_legal, total_cents }
 import ./src/prices
 import ./src/search { best_logs }
@@ -85,6 +88,22 @@ pub fn plan(job: Job) -> Plan fails UnknownGrade {
   claim if succeeds {
     (every log in result.logs { is_cut_free(log, result.cuts, top) })
       and every index in 0..result.cuts.size { has_fair_width(result.cuts, index, job.kerf, top) }
+  }
+
+  // Nobody saws for nothing, and the waste is just the wood that's a kerf or more from every log.
+  claim if succeeds {
+    every cut in result.cuts { frees_a_log(cut, result.logs, top) }
+  }
+
+  claim if succeeds {
+    every at in 0..top {
+      (any span in result.waste { span.from <= at < span.to })
+        == every log in result.logs { is_clear_of(log, at, at + 1, job.kerf) }
+    }
+  }
+
+  claim if succeeds {
+    are_in_order(result.cuts) and are_whole_and_in_order(result.waste)
   }
 
   // No wood is lost or counted twice.

@@ -44,6 +44,29 @@ pub spec fn has_fair_width(cuts: [Span], index: Int, kerf: Int, top: Int) -> Boo
   cut.to - cut.from == kerf or (overhangs and 0 < cut.to - cut.from < kerf)
 }
 
+// The cut is against an end of some log, which isn't already free as an end of the stem.
+pub spec fn frees_a_log(cut: Span, logs: [Log], top: Int) -> Bool {
+  any log in logs { cut.from == log.to < top or 0 < log.from == cut.to }
+}
+
+// The stretch is at least a kerf away from the log, so that neither of the log's cuts reaches it.
+pub spec fn is_clear_of(log: Log, from: Int, to: Int, kerf: Int) -> Bool {
+  to + kerf <= log.from or log.to + kerf <= from
+}
+
+// The cuts run from the butt upward, and none is listed twice, even if it has no width.
+pub spec fn are_in_order(cuts: [Span]) -> Bool {
+  every i in 1..cuts.size {
+    cuts[i - 1].to <= cuts[i].from and cuts[i - 1].from < cuts[i].from
+  }
+}
+
+// The stretches run from the butt upward. None is empty, and none is split in two.
+pub spec fn are_whole_and_in_order(waste: [Span]) -> Bool {
+  (every span in waste { span.from < span.to })
+    and every i in 1..waste.size { waste[i - 1].to < waste[i].from }
+}
+
 pub fn lay_out(logs: [Log], kerf: Position, top: Position) -> Layout {
   proved require are_spaced(logs, kerf) and every log in logs { log.from < log.to <= top }
   claim logs.sum(log => log.to - log.from) + total_length(result.cuts) + total_length(result.waste)
@@ -51,6 +74,16 @@ pub fn lay_out(logs: [Log], kerf: Position, top: Position) -> Layout {
   claim every at in 0..top { uses_of(at, logs, result.cuts, result.waste) == 1 }
   claim every log in logs { is_cut_free(log, result.cuts, top) }
   claim every index in 0..result.cuts.size { has_fair_width(result.cuts, index, kerf, top) }
+  claim every cut in result.cuts { frees_a_log(cut, logs, top) }
+  claim every span in result.waste {
+    every log in logs { is_clear_of(log, span.from, span.to, kerf) }
+  }
+
+  claim are_in_order(result.cuts) and are_whole_and_in_order(result.waste)
+
+  prove every j in 0..logs.size {
+    every i in 0..j { logs[i].to + kerf <= logs[j].from }
+  }
 
   var layout = Layout { cuts: [], waste: [] }, end: Position = 0
   for index, log in logs {
@@ -64,6 +97,12 @@ pub fn lay_out(logs: [Log], kerf: Position, top: Position) -> Layout {
     }
 
     invariant every i in 0..index { is_cut_free(logs[i], layout.cuts, end) }
+    invariant every cut in layout.cuts { cut.to < end and frees_a_log(cut, logs, top) }
+    invariant every span in layout.waste {
+      span.to < end and every other in logs { is_clear_of(other, span.from, span.to, kerf) }
+    }
+
+    invariant are_in_order(layout.cuts) and are_whole_and_in_order(layout.waste)
 
     layout.fill(Span { from: end, to: log.from }, kerf, top)
     end = log.to
