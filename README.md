@@ -84,7 +84,8 @@ stem of 200 m with 1,000 offers takes about 1.5 s.
 Proved of `plan`, for every job, where "legal" is as [src/logs.stet](src/logs.stet) defines it:
 
 - The plan is legal, and no legal plan is worth more.
-- Every log is a listed length plus trim, and is thick enough for its grade at both ends.
+- Every log is a listed length plus trim, is thick enough for its grade at both ends, and is worth at
+  least a cent.
 - No log that shares wood with a defect, even by its trim, is sold above what the defect permits.
 - Diameters, volumes and values follow the formulas above, and the plan's value is its logs' sum.
 - Every log has a cut at each end that needs one, and each cut is as wide as described above.
@@ -100,8 +101,8 @@ It's also proved that `Stem.new` refuses just the stems whose measurements don't
 to a top, or that have an empty or overhanging defect, and `PriceList.new` just the lists that repeat
 a name or a grade's length.
 
-Only tested: how ties are broken and that worthless logs aren't cut (against trying every plan on
-small stems), and all of the command: reading the files, the table, the JSON and the exit codes.
+Only tested: how ties are broken (against trying every plan on small stems), and all of the command:
+reading the files, the table, the JSON and the exit codes.
 
 Checked at run time: the range of a number that a caller puts in a record, and that
 `Stem.diameter_at` is asked about a position on the stem. Either mistake panics, so test a number from

@@ -70,6 +70,11 @@ pub fn plan(job: Job) -> Plan fails UnknownGrade {
     }
   }
 
+  // A log that's worth nothing isn't cut.
+  claim if succeeds {
+    every log in result.logs { log.value > 0 }
+  }
+
   // Nobody is sold defective wood as a better grade than the defect permits.
   claim if succeeds {
     every log in result.logs {

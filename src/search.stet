@@ -21,7 +21,7 @@ pub fn best_logs(job: Job) -> List<Log> {
   claim if succeeds { is_legal(job, result) }
   claim if succeeds { total_cents(result) <= job.stem.length() * max_cents }
   claim if succeeds {
-    every log in result { log.value >= 0 }
+    every log in result { log.value > 0 }
   }
 
   claim if succeeds {
@@ -119,7 +119,7 @@ fn after_cut(job: Job, to: Position) -> Position { min(to + job.kerf, job.stem.l
 // Goes up from the butt, and cuts each log that the outlooks chose.
 fn follow(job: Job, outlooks: [Outlook]) -> List<Log> {
   proved require is_surveyed(job, outlooks, 0)
-  claim is_legal(job, result) and every log in result { log.value >= 0 }
+  claim is_legal(job, result) and every log in result { log.value > 0 }
   claim total_cents(result) == outlooks[0].worth.units
 
   var logs = List<Log>(), at: Position = 0
@@ -128,6 +128,7 @@ fn follow(job: Job, outlooks: [Outlook]) -> List<Log> {
     invariant total_cents(logs) + outlooks[at].worth.units == outlooks[0].worth.units
 
     if outlooks[at].choice is some(choice) {
+      proof chosen_log_pays(job, outlooks, at, choice)
       log = log_at(job, at, choice)
       at = after_cut(job, log.to)
       logs.push(log)

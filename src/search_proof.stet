@@ -50,6 +50,7 @@ spec fn is_no_better(
 }
 
 // The outlook's worth is what its choice leads to, and is no less than wasting a millimeter gives.
+// A log that brings nothing would be chosen only if it gave more than that, which it never does.
 spec fn is_attained(job: Job, outlooks: [Outlook], from: Int, outlook: Outlook) -> Bool {
   require outlooks.size == job.stem.length() + 1, 0 <= from < job.stem.length()
 
@@ -58,6 +59,8 @@ spec fn is_attained(job: Job, outlooks: [Outlook], from: Int, outlook: Outlook) 
     some(choice) => outlook.worth >= outlooks[from + 1].worth
       and can_cut(job, from, choice.rank, choice.offer)
       and outlook.worth.units == cents_with(job, outlooks, from, choice.rank, choice.offer)
+      and (log_cents(job, from, choice.rank, choice.offer) > 0
+        or outlook.worth > outlooks[from + 1].worth)
   }
 }
 
@@ -119,6 +122,14 @@ proof fn worth_never_rises(job: Job, outlooks: [Outlook], low: Int, high: Int) {
   decreases high - low
 
   if low < high { worth_never_rises(job, outlooks, low + 1, high) }
+}
+
+proof fn chosen_log_pays(job: Job, outlooks: [Outlook], from: Position, choice: Choice) {
+  require is_surveyed(job, outlooks, 0), from < job.stem.length(), outlooks[from].choice == choice
+  claim log_cents(job, from, choice.rank, choice.offer) > 0
+
+  next = min(end_of(job, from, choice.rank, choice.offer) + job.kerf, job.stem.length())
+  worth_never_rises(job, outlooks, from + 1, next)
 }
 
 proof fn no_first_log_is_better(job: Job, outlooks: [Outlook], log: Log) {
