@@ -84,6 +84,8 @@ stem of 200 m with 1,000 offers takes about 1.5 s.
 Proved of `plan`, for every job, where "legal" is as [src/logs.stet](src/logs.stet) defines it:
 
 - The plan is legal, and no legal plan is worth more.
+- Of the legal plans that are worth as much and cut no worthless log, it's the one that the rule for
+  ties picks.
 - Every log is a listed length plus trim, is thick enough for its grade at both ends, and is worth at
   least a cent.
 - No log that shares wood with a defect, even by its trim, is sold above what the defect permits.
@@ -101,8 +103,7 @@ It's also proved that `Stem.new` refuses just the stems whose measurements don't
 to a top, or that have an empty or overhanging defect, and `PriceList.new` just the lists that repeat
 a name or a grade's length.
 
-Only tested: how ties are broken (against trying every plan on small stems), and all of the command:
-reading the files, the table, the JSON and the exit codes.
+Only tested: all of the command, which is reading the files, the table, the JSON and the exit codes.
 
 Checked at run time: the range of a number that a caller puts in a record, and that
 `Stem.diameter_at` is asked about a position on the stem. Either mistake panics, so test a number from

@@ -11,7 +11,7 @@ import ./src/layout {
   are_in_order, are_whole_and_in_order, frees_a_log, has_fair_width, is_clear_of, is_cut_free,
   lay_out, length_of, total_length, uses_of,
 }
-import ./src/logs { is_legal, total_cents }
+import ./src/logs { all_pay, is_legal, total_cents, wins_tie }
 import ./src/prices
 import ./src/search { best_logs }
 import ./src/stem
@@ -71,8 +71,15 @@ pub fn plan(job: Job) -> Plan fails UnknownGrade {
   }
 
   // A log that's worth nothing isn't cut.
+  claim if succeeds { all_pay(result.logs) }
+
+  // Of the equally valuable plans that cut no such log, it's the one that the tie rule picks.
   claim if succeeds {
-    every log in result.logs { log.value > 0 }
+    every rival: List<Log> {
+      if is_legal(job, rival) and all_pay(rival) and total_cents(rival) == result.value.units {
+        wins_tie(job, result.logs, rival)
+      }
+    }
   }
 
   // Nobody is sold defective wood as a better grade than the defect permits.
@@ -137,7 +144,7 @@ pub fn plan(job: Job) -> Plan fails UnknownGrade {
   prove total_length(around.waste) <= top and chosen.sum(log => log.length) <= top
 
   lengths = Lengths {
-    logs: chosen.sum(log => log.length),
+    logs: paid_length(chosen),
     trim: chosen.size * job.trim,
     kerf: length_of(around.cuts),
     waste: length_of(around.waste),
@@ -145,4 +152,11 @@ pub fn plan(job: Job) -> Plan fails UnknownGrade {
 
   value = chosen.sum(log => log.value)
   Plan { logs: chosen, cuts: around.cuts, waste: around.waste, lengths, value }
+}
+
+fn paid_length(chosen: [Log]) -> Int {
+  proved require chosen.sum(log => log.length) <= stem.max_length
+  claim result == chosen.sum(log => log.length)
+
+  chosen.sum(log => log.length)
 }

@@ -1,4 +1,5 @@
-// What makes a set of logs legal, and what it's worth. The search is proved against these rules.
+// What makes a set of logs legal, what it's worth, and which set wins a tie. The search is proved
+// against these rules.
 import json { Json }
 import ./job { Job }
 import ./prices { CubicMeters, Grade, LogLength, Money, Offer, cents_for, smalian }
@@ -61,3 +62,39 @@ pub spec fn is_legal(job: Job, logs: [Log]) -> Bool {
 }
 
 pub spec fn total_cents(logs: [Log]) -> Int { logs.sum(log => log.value.units) }
+
+pub spec fn all_pay(logs: [Log]) -> Bool {
+  every log in logs { log.value > 0 }
+}
+
+spec fn is_better_grade(grades: [Grade], name: Str, other: Str) -> Bool {
+  any j in 0..grades.size {
+    any i in 0..j { grades[i].name == name and grades[j].name == other }
+  }
+}
+
+spec fn is_listed_earlier(offers: [Offer], length: Int, other: Int) -> Bool {
+  any j in 0..offers.size {
+    any i in 0..j { offers[i].length == length and offers[j].length == other }
+  }
+}
+
+// Whether the log is nearer the butt, or else of a better grade, or else of a length that its grade
+// lists earlier.
+pub spec fn comes_first(job: Job, log: Log, other: Log) -> Bool {
+  if log.from != other.from { return log.from < other.from }
+  if log.grade != other.grade {
+    return is_better_grade(job.prices.grades, log.grade, other.grade)
+  }
+
+  any grade in job.prices.grades {
+    grade.name == log.grade and is_listed_earlier(grade.offers, log.length, other.length)
+  }
+}
+
+// Whether the two plans are the same, or the first log in which they differ comes first in `logs`.
+pub spec fn wins_tie(job: Job, logs: [Log], rival: [Log]) -> Bool {
+  if logs.size == 0 or rival.size == 0 { return logs.size == rival.size }
+  if logs[0] != rival[0] { return comes_first(job, logs[0], rival[0]) }
+  wins_tie(job, logs[1..], rival[1..])
+}

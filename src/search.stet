@@ -2,7 +2,10 @@
 // time, it works out what the wood above each position is worth. That's the better of wasting one
 // millimeter, and cutting some log there and making the most of what's left.
 import ./job { Job }
-import ./logs { Log, are_spaced, is_legal, is_legal_log, is_sold_as, qualifies, total_cents }
+import ./logs {
+  Log, all_pay, are_spaced, comes_first, is_legal, is_legal_log, is_sold_as, qualifies, total_cents,
+  wins_tie,
+}
 import ./prices { Money, max_cents, cents_for, smalian, volume }
 import ./stem { Diameter, Position }
 
@@ -20,13 +23,18 @@ pub fn best_logs(job: Job) -> List<Log> {
   claim succeeds == job.knows_every_grade()
   claim if succeeds { is_legal(job, result) }
   claim if succeeds { total_cents(result) <= job.stem.length() * max_cents }
+  claim if succeeds { all_pay(result) }
   claim if succeeds {
-    every log in result { log.value > 0 }
+    every rival: List<Log> {
+      if is_legal(job, rival) { total_cents(rival) <= total_cents(result) }
+    }
   }
 
   claim if succeeds {
     every rival: List<Log> {
-      if is_legal(job, rival) { total_cents(rival) <= total_cents(result) }
+      if is_legal(job, rival) and all_pay(rival) and total_cents(rival) == total_cents(result) {
+        wins_tie(job, result, rival)
+      }
     }
   }
 
@@ -37,7 +45,16 @@ pub fn best_logs(job: Job) -> List<Log> {
     none_is_worth_more(job, outlooks, rival, 0)
   }
 
-  follow(job, outlooks)
+  logs = follow(job, outlooks)
+  prove every rival: List<Log> {
+    if is_legal(job, rival) and all_pay(rival) and total_cents(rival) == total_cents(logs) {
+      wins_tie(job, logs, rival)
+    }
+  } by {
+    followed_logs_win_tie(job, outlooks, logs, rival, 0)
+  }
+
+  logs
 }
 
 // Returns the outlook from each position, including the top.
@@ -86,16 +103,17 @@ fn outlook_from(
 
   var best = Outlook { worth: outlooks[from + 1].worth, choice: none }
   for rank, grade in job.prices.grades {
+    invariant if best.choice is some(choice) { choice.rank < rank }
+
     if diameters[from] < grade.min_diameter { continue }
     for index, offer in grade.offers {
       invariant is_attained(job, outlooks, from, best)
       invariant every r in 0..rank {
-        every i in 0..job.prices.grades[r].offers.size {
-          is_no_better(job, outlooks, from, r, i, best.worth.units)
-        }
+        every i in 0..job.prices.grades[r].offers.size { loses_to(job, outlooks, from, r, i, best) }
       }
 
-      invariant every i in 0..index { is_no_better(job, outlooks, from, rank, i, best.worth.units) }
+      invariant every i in 0..index { loses_to(job, outlooks, from, rank, i, best) }
+      invariant if best.choice is some(choice) { (choice.rank, choice.offer) < (rank, index) }
 
       to = from + offer.length + job.trim
       if to > reaches[rank] or diameters[to] < grade.min_diameter { continue }
@@ -103,8 +121,8 @@ fn outlook_from(
       worth = value + outlooks[after_cut(job, to)].worth
 
       // Cutting here wins a tie with cutting further up, unless the log would bring nothing.
-      wins_tie = best.choice is none and value > 0
-      if worth > best.worth or (worth == best.worth and wins_tie) {
+      takes_tie = best.choice is none and value > 0
+      if worth > best.worth or (worth == best.worth and takes_tie) {
         best = Outlook { worth, choice: Choice { rank, offer: index } }
       }
     }
@@ -119,13 +137,15 @@ fn after_cut(job: Job, to: Position) -> Position { min(to + job.kerf, job.stem.l
 // Goes up from the butt, and cuts each log that the outlooks chose.
 fn follow(job: Job, outlooks: [Outlook]) -> List<Log> {
   proved require is_surveyed(job, outlooks, 0)
-  claim is_legal(job, result) and every log in result { log.value > 0 }
+  claim is_legal(job, result) and all_pay(result) and are_followed(job, outlooks, result, 0)
   claim total_cents(result) == outlooks[0].worth.units
 
   var logs = List<Log>(), at: Position = 0
   while at < job.stem.length() {
     invariant if logs.last() is some(last) { after_cut(job, last.to) <= at }
     invariant total_cents(logs) + outlooks[at].worth.units == outlooks[0].worth.units
+    invariant are_followed(job, outlooks, logs, 0)
+    invariant is_passed_over(outlooks, start_of(job, logs, logs.size, 0), at)
 
     if outlooks[at].choice is some(choice) {
       proof chosen_log_pays(job, outlooks, at, choice)
@@ -145,6 +165,7 @@ fn log_at(job: Job, from: Position, choice: Choice) -> Log {
   claim is_legal_log(job, result) and result.value >= 0
   claim result.from == from and result.to == end_of(job, from, choice.rank, choice.offer)
   claim result.value.units == log_cents(job, from, choice.rank, choice.offer)
+  claim is_cut_for(job, result, choice.rank, choice.offer)
 
   grade = job.prices.grades[choice.rank]
   offer = grade.offers[choice.offer]

@@ -1,5 +1,7 @@
 // Why the search is right. Each outlook is attained by its own choice, and no other choice beats
-// it. By induction on a rival plan's logs, the outlook from the butt then beats every plan.
+// it. By induction on a rival plan's logs, the outlook from the butt then beats every plan. Of the
+// choices that are as good, an outlook has the first that pays, and so the same induction settles
+// ties.
 part of search
 
 // Where a log ends if it's cut at `from`, for offer `index` of the grade of this rank.
@@ -36,17 +38,29 @@ spec fn cents_with(job: Job, outlooks: [Outlook], from: Int, rank: Int, index: I
   log_cents(job, from, rank, index) + outlooks[next].worth.units
 }
 
-spec fn is_no_better(
+spec fn is_listed_after(choice: Choice, rank: Int, index: Int) -> Bool {
+  choice.rank > rank or (choice.rank == rank and choice.offer > index)
+}
+
+// Cutting this log first brings no more than the outlook does. If the log pays and brings as much,
+// the outlook's choice is this one, or is listed before it.
+spec fn loses_to(
   job: Job,
   outlooks: [Outlook],
   from: Int,
   rank: Int,
   index: Int,
-  cents: Int,
+  outlook: Outlook,
 ) -> Bool {
   require outlooks.size == job.stem.length() + 1
 
-  if can_cut(job, from, rank, index) { cents_with(job, outlooks, from, rank, index) <= cents }
+  if not can_cut(job, from, rank, index) { return true }
+  cents = cents_with(job, outlooks, from, rank, index)
+  if cents == outlook.worth.units and log_cents(job, from, rank, index) > 0 {
+    outlook.choice is some(choice) and not is_listed_after(choice, rank, index)
+  } else {
+    cents <= outlook.worth.units
+  }
 }
 
 // The outlook's worth is what its choice leads to, and is no less than wasting a millimeter gives.
@@ -69,7 +83,7 @@ spec fn is_best(job: Job, outlooks: [Outlook], from: Int, outlook: Outlook) -> B
 
   is_attained(job, outlooks, from, outlook) and every rank in 0..job.prices.grades.size {
     every index in 0..job.prices.grades[rank].offers.size {
-      is_no_better(job, outlooks, from, rank, index, outlook.worth.units)
+      loses_to(job, outlooks, from, rank, index, outlook)
     }
   }
 }
@@ -149,5 +163,100 @@ proof fn none_is_worth_more(job: Job, outlooks: [Outlook], rival: [Log], start: 
     no_first_log_is_better(job, outlooks, log)
     worth_never_rises(job, outlooks, start, log.from)
     none_is_worth_more(job, outlooks, rival[1..], after_cut(job, log.to))
+  }
+}
+
+// The log has the grade of this rank, and the length of its offer `index`.
+spec fn is_cut_for(job: Job, log: Log, rank: Int, index: Int) -> Bool {
+  0 <= rank < job.prices.grades.size
+    and 0 <= index < job.prices.grades[rank].offers.size
+    and log.grade == job.prices.grades[rank].name
+    and log.length == job.prices.grades[rank].offers[index].length
+}
+
+// No outlook from `start` up to `end` chooses a log, so nothing is lost by going on to `end`.
+spec fn is_passed_over(outlooks: [Outlook], start: Int, end: Int) -> Bool {
+  0 <= start <= end < outlooks.size
+    and outlooks[start].worth == outlooks[end].worth
+    and every at in start..end { outlooks[at].choice is none }
+}
+
+// The log is the first one that the outlooks choose from `start` up.
+spec fn is_next(job: Job, outlooks: [Outlook], start: Int, log: Log) -> Bool {
+  is_passed_over(outlooks, start, log.from)
+    and outlooks[log.from].choice is some(choice)
+    and is_cut_for(job, log, choice.rank, choice.offer)
+}
+
+// Where the wood that's left for log `i` begins.
+spec fn start_of(job: Job, logs: [Log], i: Int, start: Int) -> Int {
+  require 0 <= i <= logs.size
+
+  if i == 0 { start } else { after_cut(job, logs[i - 1].to) }
+}
+
+spec fn are_followed(job: Job, outlooks: [Outlook], logs: [Log], start: Int) -> Bool {
+  every i in 0..logs.size {
+    is_next(job, outlooks, start_of(job, logs, i, start), logs[i])
+  }
+}
+
+proof fn tying_log_is_not_passed_over(job: Job, outlooks: [Outlook], log: Log) {
+  require is_surveyed(job, outlooks, 0), is_legal_log(job, log), log.value > 0
+  require log.value.units + outlooks[after_cut(job, log.to)].worth.units
+    == outlooks[log.from].worth.units
+  claim outlooks[log.from].choice is some(choice) and any rank in 0..job.prices.grades.size {
+    any index in 0..job.prices.grades[rank].offers.size {
+      is_cut_for(job, log, rank, index) and not is_listed_after(choice, rank, index)
+    }
+  }
+}
+
+// Of the logs that can begin a best plan for the wood above `start`, the chosen one comes first.
+proof fn next_log_comes_first(job: Job, outlooks: [Outlook], start: Int, log: Log, other: Log) {
+  require is_surveyed(job, outlooks, 0), is_legal_log(job, log), is_next(job, outlooks, start, log)
+  require is_legal_log(job, other), other.value > 0, start <= other.from
+  require other.value.units + outlooks[after_cut(job, other.to)].worth.units
+    >= outlooks[start].worth.units
+  claim log == other or comes_first(job, log, other)
+
+  worth_never_rises(job, outlooks, start, other.from)
+  no_first_log_is_better(job, outlooks, other)
+  tying_log_is_not_passed_over(job, outlooks, other)
+  prove log.from <= other.from
+  if log.from == other.from and outlooks[log.from].choice is some(choice) {
+    prove every rank in 0..job.prices.grades.size {
+      every index in 0..job.prices.grades[rank].offers.size {
+        if is_cut_for(job, other, rank, index) and not is_listed_after(choice, rank, index) {
+          log == other or comes_first(job, log, other)
+        }
+      }
+    }
+  }
+}
+
+proof fn followed_logs_win_tie(
+  job: Job,
+  outlooks: [Outlook],
+  logs: [Log],
+  rival: [Log],
+  start: Int,
+) {
+  require is_surveyed(job, outlooks, 0), 0 <= start <= job.stem.length()
+  require is_legal(job, logs), all_pay(logs), are_followed(job, outlooks, logs, start)
+  require is_legal(job, rival), all_pay(rival), if rival.size > 0 { start <= rival[0].from }
+  require total_cents(logs) == total_cents(rival) == outlooks[start].worth.units
+  claim wins_tie(job, logs, rival)
+  decreases logs.size
+
+  if logs.first() is some(log) and rival.first() is some(other) {
+    next = after_cut(job, other.to)
+    none_is_worth_more(job, outlooks, rival[1..], next)
+    next_log_comes_first(job, outlooks, start, log, other)
+    if log == other {
+      no_first_log_is_better(job, outlooks, log)
+      worth_never_rises(job, outlooks, start, log.from)
+      followed_logs_win_tie(job, outlooks, logs[1..], rival[1..], next)
+    }
   }
 }
