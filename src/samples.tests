@@ -1,6 +1,7 @@
 // Jobs for the tests of several modules.
+import random { Rng }
 import ./job { Job }
-import ./prices { Grade, LogLength, Offer, Price, PriceList, Pricing }
+import ./prices { Grade, LogLength, Money, Offer, Price, PriceList, Pricing }
 import ./stem { Defect, Diameter, Measurement, Position, Stem }
 
 pub fn stem_of(points: [(Position, Diameter)], take defects: List<Defect> = []) -> Stem {
@@ -61,4 +62,70 @@ pub fn SmallJob.job(self) -> Job {
   }
 
   Job { stem: stem_of(points, defects), prices: PriceList.new(grades), kerf: @kerf, trim: @trim }
+}
+
+// From the best to the worst.
+const real_names: List<Text> = ["veneer", "saw log", "Sägeholz B", "post", "pulp"]
+
+// A job with the sizes of real work. It's made from a seed, since generated numbers lean toward
+// small ones.
+pub fn real_job(seed: u64) -> Job {
+  var rng = random.new(seed)
+  grades = real_grades(edit rng)
+  measurements = real_measurements(edit rng)
+  top = measurements[measurements.size - 1].at
+
+  var defects = List<Defect>()
+  for _ in 0..rng.between(0, 6) {
+    from = if rng.chance(0.2) { 0 } else { rng.below(top) }
+    best_grade = grades.get(rng.below(grades.size + 1))?.name
+    defects.push(Defect { from, to: min(from + rng.between(1, 2500), top), best_grade })
+  }
+
+  Job {
+    stem: Stem.new(measurements, defects),
+    prices: PriceList.new(grades),
+    kerf: if rng.chance(0.15) { 0 } else { rng.between(3, 15) },
+    trim: if rng.chance(0.15) { 0 } else { rng.between(50, 300) },
+  }
+}
+
+// A stem of 10 to 30 m that tapers unevenly, measured about every 10 cm to every 2 m.
+fn real_measurements(edit rng: Rng) -> List<Measurement> {
+  top = rng.between(10_000, 30_000)
+  butt_diameter = rng.between(250, 900)
+  taper = butt_diameter - rng.between(40, 200)
+  spacing = [100, 500, 2000][rng.below(3)]
+
+  var measurements = List<Measurement>(), at = 0
+  loop {
+    diameter = butt_diameter - taper * at / top + rng.between(-15, 15)
+    measurements.push(Measurement { at, diameter })
+    if at == top { return measurements }
+    at = min(at + rng.between(spacing / 2, spacing * 3 / 2), top)
+  }
+}
+
+// Better grades tend to ask for more and pay more. Lengths come in no order, and a grade may pay
+// the same for several of them, which makes ties.
+fn real_grades(edit rng: Rng) -> List<Grade> {
+  var grades = List<Grade>()
+  for rank, name in real_names {
+    if rng.chance(0.25) { continue }
+    quality = real_names.size - rank
+    pricing = if rng.chance(0.3) { Pricing.per_log } else { Pricing.per_cubic_meter }
+    usual_cents = rng.between(1000, 5000) * quality / if pricing is :per_log { 3 } else { 1 }
+
+    var offers = List<Offer>()
+    for _ in 0..rng.between(1, 3) {
+      length = if rng.chance(0.7) { rng.between(8, 20) * 300 } else { rng.between(2000, 6100) }
+      cents = usual_cents + if rng.chance(0.5) { 0 } else { rng.between(1, 999) }
+      if offers.any(offer => offer.length == length) { continue }
+      offers.push(Offer { length, price: Money.units(cents) })
+    }
+
+    grades.push(Grade { name, min_diameter: rng.between(40, 80) * quality, pricing, offers })
+  }
+
+  grades
 }

@@ -1,5 +1,6 @@
-import ./prices { CubicMeters, Grade, Offer, PriceList }
-import ./samples { SmallJob, grade_of, stem_of }
+import ./model
+import ./prices { Grade, PriceList }
+import ./samples { SmallJob, grade_of, real_job, stem_of }
 import ./stem { Defect, Stem }
 
 fn job_of(take stem: Stem, take grades: List<Grade>) -> Job {
@@ -65,47 +66,6 @@ test "ties go to the butt, then the better grade, then the length that's listed 
   expect outline(job_of(even_stem(5000), grades)) == "a 0-4100"
 }
 
-// The model below is written from SPEC.md and README.md, and calls none of the library's code.
-fn model_diameter(job: Job, at: Int) -> Int {
-  points = job.stem.measurements
-  next = (points[1..].find_where(point => point.at >= at) else panic("it's on the stem")) + 1
-  (below, above) = (points[next - 1], points[next])
-  (below.diameter * (above.at - at) + above.diameter * (at - below.at)) / (above.at - below.at)
-}
-
-// The log that an offer makes at `from`, if it's legal and worth something.
-fn model_log(job: Job, from: Int, rank: Size, offer: Offer) -> Log? {
-  grade = job.prices.grades[rank]
-  to = from + offer.length + job.trim
-  if job.stem.measurements.all(point => point.at < to) { return none }
-  (lower, upper) = (model_diameter(job, from), model_diameter(job, to))
-  if min(lower, upper) < grade.min_diameter { return none }
-  for defect in job.stem.defects {
-    is_permitted = job.prices.grades[..rank + 1].any(better => defect.best_grade == better.name)
-    if max(from, defect.from) < min(to, defect.to) and not is_permitted { return none }
-  }
-
-  exact = 355.0 / 113.0 / 8.0 * F64((lower * lower + upper * upper) * offer.length) / 1000.0
-  cubic_centimeters = (exact + 0.0000001).round().to_int() else panic("the stem is small")
-  volume = CubicMeters.units(cubic_centimeters)
-  value = match grade.pricing {
-    :per_log => offer.price
-    :per_cubic_meter =>
-      Money.units(offer.price.units).mul(volume, :half_up) else panic("it's cheap")
-  }
-
-  if value == 0 { return none }
-  Log {
-    from,
-    to,
-    grade: grade.name,
-    length: offer.length,
-    narrow_end: min(lower, upper),
-    volume,
-    value,
-  }
-}
-
 // Tries every plan for the wood above `start`, in the order that ties are broken.
 fn model_best(candidates: [Log], kerf: Int, start: Int) -> List<Log> {
   var best = List<Log>()
@@ -124,19 +84,23 @@ test "the logs are those that trying every plan finds" (small: SmallJob) {
 
   // Of the ways to sell one stretch, only the first that pays most can be in the answer.
   var candidates = List<Log>()
-  for from in 0..job.stem.length() {
-    for rank, grade in job.prices.grades {
-      for offer in grade.offers {
-        log = model_log(job, from, rank, offer) else continue
-        if candidates.any(c => c.from == from and c.to == log.to and c.value >= log.value) {
-          continue
-        }
-
-        candidates.retain(c => c.from != from or c.to != log.to)
-        candidates.push(log)
-      }
+  for log in model.paying_logs(job) {
+    if candidates.any(c => c.from == log.from and c.to == log.to and c.value >= log.value) {
+      continue
     }
+
+    candidates.retain(c => c.from != log.from or c.to != log.to)
+    candidates.push(log)
   }
 
-  expect best_logs(job) == model_best(candidates, job.kerf, 0)
+  expected = model_best(candidates, job.kerf, 0)
+  expect best_logs(job) == expected
+
+  // This is the model that real stems are compared with, since they have too many plans to try.
+  expect model.best_logs(job) == expected
+}
+
+test "on a stem of real size, the logs are those that the model finds" (seed: u64) {
+  job = real_job(seed)
+  expect best_logs(job) == model.best_logs(job)
 }

@@ -1,0 +1,89 @@
+// A slow, plain planner for the tests. It's written from SPEC.md and README.md, and calls none of
+// the library's code.
+import ./job { Job }
+import ./logs { Log }
+import ./prices { CubicMeters, Money, Offer }
+
+// The diameter at each position, from the butt to the top.
+fn diameters_of(job: Job) -> List<Int> {
+  points = job.stem.measurements
+  var diameters: List<Int> = [points[0].diameter]
+  for next in 1..points.size {
+    (below, above) = (points[next - 1], points[next])
+    for at in below.at + 1..=above.at {
+      weighted = below.diameter * (above.at - at) + above.diameter * (at - below.at)
+      diameters.push(weighted / (above.at - below.at))
+    }
+  }
+
+  diameters
+}
+
+// The log that an offer makes at `from`, if it's legal and worth something.
+fn log_for(job: Job, diameters: [Int], from: Int, rank: Size, offer: Offer) -> Log? {
+  grade = job.prices.grades[rank]
+  to = from + offer.length + job.trim
+  if to >= diameters.size { return none }
+  (lower, upper) = (diameters[from], diameters[to])
+  if min(lower, upper) < grade.min_diameter { return none }
+  for defect in job.stem.defects {
+    if max(from, defect.from) >= min(to, defect.to) { continue }
+    is_permitted = job.prices.grades[..rank + 1].any(better => defect.best_grade == better.name)
+    if not is_permitted { return none }
+  }
+
+  exact = 355.0 / 113.0 / 8.0 * F64((lower * lower + upper * upper) * offer.length) / 1000.0
+  cubic_centimeters = (exact + 0.0000001).round().to_int() else panic("the stem is small")
+  volume = CubicMeters.units(cubic_centimeters)
+  value = match grade.pricing {
+    :per_log => offer.price
+    :per_cubic_meter =>
+      Money.units(offer.price.units).mul(volume, :half_up) else panic("it's cheap")
+  }
+
+  if value == 0 { return none }
+  Log {
+    from,
+    to,
+    grade: grade.name,
+    length: offer.length,
+    narrow_end: min(lower, upper),
+    volume,
+    value,
+  }
+}
+
+// Every log that could be cut, in the order that ties are broken.
+pub fn paying_logs(job: Job) -> List<Log> {
+  diameters = diameters_of(job)
+  var found = List<Log>()
+  for from in 0..diameters.size {
+    for rank, grade in job.prices.grades {
+      for offer in grade.offers {
+        found.push(log_for(job, diameters, from, rank, offer) else continue)
+      }
+    }
+  }
+
+  found
+}
+
+// Schedules the logs as weighted intervals: each one is either taken or left.
+pub fn best_logs(job: Job) -> List<Log> {
+  candidates = paying_logs(job)
+  successors = candidates.map(log => candidates.partition_point(c => c.from < log.to + job.kerf))
+
+  // The most that the candidates from each index on can bring.
+  var most = List.filled(candidates.size + 1, Money(0))
+  for i, log in reverse candidates { most[i] = max(most[i + 1], log.value + most[successors[i]]) }
+
+  var taken = List<Log>(), next = 0
+  for i, log in candidates {
+    if i >= next and log.value + most[successors[i]] == most[i] {
+      taken.push(log)
+      next = successors[i]
+    }
+  }
+
+  taken
+}
