@@ -129,3 +129,15 @@ fn real_grades(edit rng: Rng) -> List<Grade> {
 
   grades
 }
+
+// These write numbers and JSON by hand, for tests that mustn't rely on the program's own writers.
+pub fn with_places(units: Int, places: Size) -> Text {
+  one = Int(10).pow(places)
+  "{units / one}.{(units % one).zero_pad(places)}"
+}
+
+pub fn array(items: [Text]) -> Text { "[{items.join(",")}]" }
+
+pub fn object(fields: [(Text, Text)]) -> Text {
+  "\{{fields.map(((name, value)) => "\"{name}\":{value}").join(",")}}"
+}
