@@ -1,5 +1,7 @@
 // These tests run the real main on a simulated machine.
 import server/scenarios { CommandResult, run_command, start_command, write_file }
+import /bucking { PriceList, Stem }
+import ./samples { SmallJob, array, object, real_job, with_places }
 
 const example_prices: [u8] = embed "../examples/prices.json"
 const example_stem: [u8] = embed "../examples/stem.json"
@@ -57,6 +59,59 @@ test "the plan in JSON" with scenarios {
     ]
     expect run_command("prices short --kerf 8 --trim 100 --json")
       == CommandResult { stdout: "{expected.join("")}\n" }
+  })
+}
+
+fn price_file(prices: PriceList) -> Text {
+  grades = prices.grades.map(grade => object([
+    ("name", "\"{grade.name}\""),
+    ("min_diameter_mm", "{grade.min_diameter}"),
+    ("pricing", if grade.pricing is :per_log { `"per_log"` } else { `"per_cubic_meter"` }),
+    (
+      "offers",
+      array(grade.offers.map(offer => object([
+        ("length_mm", "{offer.length}"),
+        ("price", with_places(offer.price.units, 2)),
+      ]))),
+    ),
+  ]))
+
+  object([("grades", array(grades))])
+}
+
+fn stem_file(stem: Stem) -> Text {
+  measurements = stem.measurements.map(measured => object([
+    ("at_mm", "{measured.at}"),
+    ("diameter_mm", "{measured.diameter}"),
+  ]))
+
+  defects = stem.defects.map(defect => object([
+    ("from_mm", "{defect.from}"),
+    ("to_mm", "{defect.to}"),
+    ("best_grade", defect.best_grade.map(name => "\"{name}\"") else "null"),
+  ]))
+
+  object([("measurements", array(measurements)), ("defects", array(defects))])
+}
+
+test "a job's files read back as that job" (small: SmallJob, seed: u64) {
+  for job in [small.job(), real_job(seed)] {
+    expect input.read_prices(price_file(job.prices)).grades == job.prices.grades
+    stem = input.read_stem(stem_file(job.stem))
+    expect stem.measurements == job.stem.measurements
+    expect stem.defects == job.stem.defects
+  }
+}
+
+test "the command prints the library's plan for a job of real size" (seed: u64) with scenarios {
+  job = real_job(seed)
+  plan = bucking.plan(job)
+  with_tool(() => {
+    write_file("prices", price_file(job.prices))
+    write_file("stem", stem_file(job.stem))
+    command = "prices stem --kerf {job.kerf} --trim {job.trim}"
+    expect run_command(command) == CommandResult { stdout: report.table_of(plan) }
+    expect run_command("{command} --json") == CommandResult { stdout: report.json_of(plan) }
   })
 }
 
