@@ -35,3 +35,4 @@
 - With a kerf of 0, cuts are still listed, with no width.
 - In the command's files, an unknown field is refused. `defects` may be left out, but a defect's
   `best_grade` may not.
+- If an option is given twice on the command line, its last value is used.

@@ -16,10 +16,12 @@ fn stem_refusal(text: Str) -> Text {
   "accepted"
 }
 
-fn price_refusal(offer: Str) -> Text {
-  _ = read_prices(prices_with(offer)) catch e { return "{e}" }
+fn list_refusal(text: Str) -> Text {
+  _ = read_prices(text) catch e { return "{e}" }
   "accepted"
 }
+
+fn price_refusal(offer: Str) -> Text { list_refusal(prices_with(offer)) }
 
 test "a stem is read with its defects" {
   stem = read_stem(
@@ -68,4 +70,71 @@ test "so is a mistake in a price list" {
     == `"grades[0].offers[0].price": must have at most 2 digits after the point`
   expect price_refusal(`{"length_mm": 1, "price": 1}, {"length_mm": 1, "price": 2}`)
     == "grades[0].offers[1] repeats a length"
+}
+
+// Between them, these have every kind of record, and every field.
+const whole_prices: Text = prices_with(`{"length_mm": 4000, "price": 19.99}`)
+const whole_stem: Text = stem_with(`{"from_mm": 1, "to_mm": 2, "best_grade": null}`)
+
+// The file once for each of its records, with a field added to that record.
+fn with_stray_fields(file: Str) -> List<Text> {
+  var files = List<Text>()
+  for at, byte in file.bytes {
+    if byte == '{' {
+      files.push("{file[..at + 1]}\"remark\": 1, {file[at + 1..]}")
+    }
+  }
+
+  files
+}
+
+test "an unknown field is refused in any record" {
+  expect list_refusal(each(with_stray_fields(whole_prices))).contains("isn't allowed here")
+  expect stem_refusal(each(with_stray_fields(whole_stem))).contains("isn't allowed here")
+}
+
+test "no field of a price list may be left out" {
+  (field, path) = each(
+    (`"name": "saw", `, "name"),
+    (`"min_diameter_mm": 200, `, "min_diameter_mm"),
+    (`"pricing": "per_log", `, "pricing"),
+    (`, "offers": [{"length_mm": 4000, "price": 19.99}]`, "offers"),
+    (`"length_mm": 4000, `, "offers[0].length_mm"),
+    (`, "price": 19.99`, "offers[0].price"),
+  )
+
+  expect list_refusal(whole_prices.replace(field, "")) == "\"grades[0].{path}\": is needed"
+  expect list_refusal(`{}`) == `"grades": is needed`
+}
+
+test "no number of a stem may be left out" {
+  (field, path) = each(
+    (`"at_mm": 0, `, "measurements[0].at_mm"),
+    (`, "diameter_mm": 250`, "measurements[1].diameter_mm"),
+    (`"from_mm": 1, `, "defects[0].from_mm"),
+    (`"to_mm": 2, `, "defects[0].to_mm"),
+  )
+
+  expect stem_refusal(whole_stem.replace(field, "")) == "\"{path}\": is needed"
+}
+
+test "a second list of defects can't hide the first" {
+  expect stem_refusal(whole_stem.replace("]}", `], "defects": []}`)) == `"defects": appears twice`
+}
+
+test "a diameter may be 20 m, and no more" {
+  expect stem_refusal(whole_stem.replace("300", "20000")) == "accepted"
+  expect stem_refusal(whole_stem.replace("300", "20001"))
+    == `"measurements[0].diameter_mm": must be 0 to 20000`
+}
+
+test "a refusal says which measurement or grade is at fault" {
+  expect stem_refusal(whole_stem.replace(`"at_mm": 0`, `"at_mm": 5`))
+    == "the first measurement must be at 0 mm"
+  expect stem_refusal(whole_stem.replace("900", "0"))
+    == "measurements[1] must be further up than the one before it"
+
+  saw = `{"name": "saw", "min_diameter_mm": 0, "pricing": "per_log", "offers": []}`
+  expect list_refusal("\{\"grades\": [{saw}, {saw}]}")
+    == "grades[1] has the same name as an earlier grade"
 }

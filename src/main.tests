@@ -142,10 +142,19 @@ test "a mistake in a file exits with 1, and names the file" with scenarios {
 test "a wrong command line or a missing file exits with 2" with scenarios {
   with_tool(() => {
     expect run_command("prices x --kerf 8 --trim 100") == refusal(2, "x: no such file or folder")
+    expect run_command("x stem --kerf 8 --trim 100") == refusal(2, "x: no such file or folder")
+    expect run_command("prices stem --trim 100") == refusal(2, "--kerf is needed (see --help)")
     expect run_command("prices stem --kerf 8") == refusal(2, "--trim is needed (see --help)")
     expect run_command("prices stem --kerf -1 --trim 100")
       == refusal(2, "--kerf must be 0 to 200000 (see --help)")
     expect run_command("--help").stdout.starts_with("usage: buck")
+  })
+}
+
+test "an option that's given twice has its last value" with scenarios {
+  with_tool(() => {
+    expect run_command("prices stem --kerf 50 --trim 100 --kerf 8")
+      == CommandResult { stdout: example_table.utf8_lossy() }
   })
 }
 
