@@ -139,9 +139,6 @@ pub fn plan(job: Job) -> Plan fails UnknownGrade {
   prove every log in chosen { log.to - log.from == log.length + job.trim }
   prove chosen.sum(log => log.to - log.from)
     == chosen.sum(log => log.length) + chosen.size * job.trim
-  prove total_length(around.cuts) >= 0 and total_length(around.waste) >= 0
-  prove chosen.sum(log => log.length) >= 0 and chosen.size * job.trim >= 0
-  prove total_length(around.waste) <= top and chosen.sum(log => log.length) <= top
 
   lengths = Lengths {
     logs: paid_length(chosen),

@@ -81,10 +81,6 @@ pub fn lay_out(logs: [Log], kerf: Position, top: Position) -> Layout {
 
   claim are_in_order(result.cuts) and are_whole_and_in_order(result.waste)
 
-  prove every j in 0..logs.size {
-    every i in 0..j { logs[i].to + kerf <= logs[j].from }
-  }
-
   var layout = Layout { cuts: [], waste: [] }, end: Position = 0
   for index, log in logs {
     invariant end == if index == 0 { 0 } else { logs[index - 1].to }

@@ -103,8 +103,6 @@ fn outlook_from(
 
   var best = Outlook { worth: outlooks[from + 1].worth, choice: none }
   for rank, grade in job.prices.grades {
-    invariant if best.choice is some(choice) { choice.rank < rank }
-
     if diameters[from] < grade.min_diameter { continue }
     for index, offer in grade.offers {
       invariant is_attained(job, outlooks, from, best)

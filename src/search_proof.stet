@@ -201,6 +201,7 @@ spec fn are_followed(job: Job, outlooks: [Outlook], logs: [Log], start: Int) -> 
   }
 }
 
+// Where a paying log brings as much as the outlook, the outlook chooses it or one listed before it.
 proof fn tying_log_is_not_passed_over(job: Job, outlooks: [Outlook], log: Log) {
   require is_surveyed(job, outlooks, 0), is_legal_log(job, log), log.value > 0
   require log.value.units + outlooks[after_cut(job, log.to)].worth.units
@@ -220,21 +221,15 @@ proof fn next_log_comes_first(job: Job, outlooks: [Outlook], start: Int, log: Lo
     >= outlooks[start].worth.units
   claim log == other or comes_first(job, log, other)
 
+  // The other log ties with its own outlook, so that outlook has a choice. It can't then lie below
+  // the chosen log, and if they begin together, it isn't listed before it.
   worth_never_rises(job, outlooks, start, other.from)
   no_first_log_is_better(job, outlooks, other)
   tying_log_is_not_passed_over(job, outlooks, other)
-  prove log.from <= other.from
-  if log.from == other.from and outlooks[log.from].choice is some(choice) {
-    prove every rank in 0..job.prices.grades.size {
-      every index in 0..job.prices.grades[rank].offers.size {
-        if is_cut_for(job, other, rank, index) and not is_listed_after(choice, rank, index) {
-          log == other or comes_first(job, log, other)
-        }
-      }
-    }
-  }
 }
 
+// By induction: the first logs differ and the chosen one comes first, or the rest of both plans
+// tie.
 proof fn followed_logs_win_tie(
   job: Job,
   outlooks: [Outlook],
@@ -255,7 +250,6 @@ proof fn followed_logs_win_tie(
     next_log_comes_first(job, outlooks, start, log, other)
     if log == other {
       no_first_log_is_better(job, outlooks, log)
-      worth_never_rises(job, outlooks, start, log.from)
       followed_logs_win_tie(job, outlooks, logs[1..], rival[1..], next)
     }
   }
