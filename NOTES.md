@@ -24,6 +24,10 @@
 6. Each log is valued as the price list says, trim is never paid for, and the plan's value is the
    sum of its logs'.
 7. Input that makes no sense is refused with a reason, and never guessed at.
+8. Every cut frees a log, and waste is just the wood that no log or cut takes.
+9. A log worth nothing isn't cut, and a tie always goes to the plan that README.md's rule picks.
+10. The table and the JSON show each piece of the plan once, in order, and output that was lost never
+    exits with 0.
 
 ## Other rules
 

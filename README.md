@@ -67,10 +67,10 @@ all that a caller can use.
 - **A defect** holds any log that shares wood with it to its `best_grade` or lower. If that's null
   (`none` in Stet), no log may include it.
 - **Prices** are `per_log` or `per_cubic_meter`, with at most two decimal places. Volume is the mean
-  area of the sawn ends times the length without trim (Smalian's formula), to the nearest cubic
-  centimeter. Each log's value is rounded to the nearest cent, with halves going up.
+  area of the sawn ends times the length without trim (Smalian's formula, with 355/113 for pi), to
+  the nearest cubic centimeter. Each log's value is rounded to the nearest cent, with halves going up.
 - **Cuts** take a whole kerf, unless the saw overhangs an end of the stem or the cut before. The
-  stem's own ends need no cut.
+  stem's own ends need no cut. If two cuts would overlap, the one nearer the butt is the whole one.
 - **Ties** go to the plan whose first log is nearest the butt, then of the best grade, then of the
   length that's listed first, and likewise for each later log. A log worth nothing isn't cut.
 - **Limits**, which keep memory and sums bounded, are 200 m of length, 20 m of diameter and a price of
@@ -103,7 +103,20 @@ It's also proved that `Stem.new` refuses just the stems whose measurements don't
 to a top, or that have an empty or overhanging defect, and `PriceList.new` just the lists that repeat
 a name or a grade's length.
 
-Only tested: all of the command, which is reading the files, the table, the JSON and the exit codes.
+The proofs stop at the plan that `plan` returns, and at whether a stem or a price list is refused.
+The rest is only tested:
+
+- **Which reason** a refusal gives, on examples.
+- **Reading the files.** Drawn jobs read back as they were written, and examples of unknown, missing,
+  repeated and out-of-range fields are refused.
+- **The table and the JSON** show each piece of a drawn job's plan once, in order, with its own
+  numbers. How the columns line up is tested on examples.
+- **The command** prints the library's plan for drawn jobs, and each exit code has an example.
+
+Drawn jobs are either stems of up to 12 mm, where ties and exact fits are common, or of real size: 10
+to 30 m, with up to about 300 measurements and prices with cents. As a check on the claims themselves,
+their logs are compared with a separate, plain planner's, and on the small stems with trying every
+plan.
 
 Checked at run time: the range of a number that a caller puts in a record, and that
 `Stem.diameter_at` is asked about a position on the stem. Either mistake panics, so test a number from
