@@ -4,6 +4,21 @@ set -eu
 
 library=$(cd "$(dirname "$0")/.." && pwd)
 
+# Exporting a type exports its `pub` methods too, so a helper can slip out unseen. These are all the
+# functions that a caller may reach. Breaking a `require` panics, so README.md has to name each one.
+cat > expected <<END
+PriceList.new
+PriceList.rank_of
+Stem.diameter_at require at <= @length()
+Stem.length
+Stem.new
+plan
+END
+
+stet doc "$library/bucking.stet" > interface
+sed -n -e 's|  //.*||' -e 's|^pub fn \([^(]*\)(.*\( require .*\)|\1\2|p' \
+  -e 's|^pub fn \([^(]*\)(.*|\1|p' interface | LC_ALL=C sort | diff expected -
+
 stet new caller tool empty > out
 cd caller
 stet add "$library" forest/bucking > out
