@@ -53,8 +53,8 @@ fn main() {
 }
 ```
 
-A plan has its `logs`, `cuts`, `waste`, total `lengths` and `value`. [bucking.stet](bucking.stet) lists
-all that a caller can use.
+A plan has its `logs`, `cuts`, `waste`, total `lengths` and `value`. `stet doc bucking.stet` lists all
+that a caller can use.
 
 ## How it measures
 
@@ -112,6 +112,7 @@ The rest is only tested:
 - **The table and the JSON** show each piece of a drawn job's plan once, in order, with its own
   numbers. How the columns line up is tested on examples.
 - **The command** prints the library's plan for drawn jobs, and each exit code has an example.
+- **Which functions another project can call,** and what each one requires, match a fixed list.
 
 Drawn jobs are either stems of up to 12 mm, where ties and exact fits are common, or of real size: 10
 to 30 m, with up to about 300 measurements and prices with cents. As a check on the claims themselves,

@@ -37,7 +37,7 @@ pub spec fn Job.is_sound_for(self, rank: Int, from: Int, to: Int) -> Bool {
 
 // For each millimeter of the stem, the rank of the best grade that may include it. Where none may,
 // that's one past the last rank.
-pub fn Job.best_ranks(self) -> List<Size> fails UnknownGrade {
+internal fn Job.best_ranks(self) -> List<Size> fails UnknownGrade {
   claim succeeds == @knows_every_grade()
   claim if succeeds { result.size == @stem.length() }
   claim if succeeds {

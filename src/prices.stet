@@ -105,7 +105,7 @@ pub spec fn cents_for(pricing: Pricing, price_in_cents: Int, cubic_centimeters: 
   }
 }
 
-pub fn Pricing.value(self, price: Price, paid_volume: CubicMeters) -> Money {
+internal fn Pricing.value(self, price: Price, paid_volume: CubicMeters) -> Money {
   require 0 <= paid_volume.units <= max_length * max_cubic_centimeters_per_mm
   claim result.units == cents_for(self, price.units, paid_volume.units)
   claim 0 <= result.units <= max(max_cents, paid_volume.units * (max_cents / 1_000_000))
