@@ -3,14 +3,27 @@
 ## Open questions about the spec
 
 - **Does a log touch a defect if it ends just where the defect begins?** Taken as no: they touch if
-  they share any wood. A caller who wants a margin widens the defect.
+  they share any wood. Plans often cut right there: the example's veneer log begins at 600 mm, where
+  the rot ends. Counting that as touching moves the example's logs by 1 mm, and leaves its value as
+  it is. For now, a caller who wants a margin widens the defect.
 - **Must every cut take a whole kerf?** Taken as no: the saw may overhang the stem's end or the cut
   before, and then destroys only the wood that's there. Two logs are always a whole kerf apart or
-  more, and the stem's own two ends need no cut.
+  more, and the stem's own two ends need no cut. So a plan may ask for a 1 mm shaving off the butt
+  with an 8 mm saw. Whole kerfs would rule that out, and lose a log that only just fits.
 - **Which end is the narrow one, on a stem that swells?** Whichever of the log's two sawn ends is
-  thinner, trim included. A waist between the ends doesn't count.
+  thinner, trim included. A waist between the ends doesn't count, so a log that's 400 mm at both ends
+  and 50 mm in the middle meets a minimum of 300 mm. The alternative is to hold the whole log to the
+  minimum. For now, a caller marks such a waist as a defect.
+- **Should a log's volume come from its two sawn ends alone?** Taken as yes, which overpays a log
+  that's cut at a flare or a swelling, and so draws the cuts there. A 4 m log that measures 600, 420,
+  380 and 345 mm at 0, 0.3, 1.3 and 4.1 m is paid as 0.75 m3, and holds 0.48. A swelling counts even
+  if it's only in the trim, so trim can raise a value. The alternatives are the diameter at the
+  middle, or a sum over the measurements, and the choice should match how the mill measures.
 - **What is a price for?** The spec doesn't say, so each grade is priced by the log or by the cubic
   meter, with a price for each of its lengths.
+- **Should an option that's given twice be refused?** Taken as no, as in most commands: the last value
+  is used and the others aren't read, so `--kerf 50 --kerf 8` and `--kerf x --kerf 8` both plan with
+  8. A field that's repeated in a file is refused, and rule 7 could ask the same here.
 
 ## Rules that must always hold
 
@@ -21,8 +34,8 @@
    end.
 4. The plan can be sawn: every log lies on the stem, with a cut at each end that needs one.
 5. Logs, trim, kerf and waste add up to exactly the stem's length, and no wood is counted twice.
-6. Each log is valued as the price list says, trim is never paid for, and the plan's value is the
-   sum of its logs'.
+6. Each log is valued as the price list says, the length of its trim is never paid for, and the
+   plan's value is the sum of its logs'.
 7. Input that makes no sense is refused with a reason, and never guessed at.
 8. Every cut frees a log, and waste is just the wood that no log or cut takes.
 9. A log worth nothing isn't cut, and a tie always goes to the plan that README.md's rule picks.
@@ -33,10 +46,9 @@
 
 - Measurements that are out of order or at the same position are refused, and not sorted or averaged.
 - A defect has to be at least 1 mm long and lie on the stem. Defects may overlap and come in any order.
-- Grade names are compared exactly, and a defect that names an unlisted one is refused.
+- Grade names are compared exactly and may be blank. A defect that names an unlisted one is refused.
 - A price list may not repeat a grade's name, or a length within one grade.
 - A stem that yields no log, even because the price list is empty, gets a plan that's all waste.
 - With a kerf of 0, cuts are still listed, with no width.
 - In the command's files, an unknown field is refused. `defects` may be left out, but a defect's
   `best_grade` may not.
-- If an option is given twice on the command line, its last value is used.

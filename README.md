@@ -63,12 +63,13 @@ that a caller can use.
 - **Measurements** run from the butt, at 0, to the top, so the last gives the stem's length. Between
   them, a diameter lies on a straight line, rounded down to a millimeter.
 - **Grades** are listed from best to worst. A log needs the grade's minimum diameter at both of its
-  sawn ends.
+  sawn ends. A thinner waist between them isn't checked, so mark one as a defect.
 - **A defect** holds any log that shares wood with it to its `best_grade` or lower. If that's null
-  (`none` in Stet), no log may include it.
+  (`none` in Stet), no log may include it. A log may be cut right at a defect's edge, with no margin.
 - **Prices** are `per_log` or `per_cubic_meter`, with at most two decimal places. Volume is the mean
   area of the sawn ends times the length without trim (Smalian's formula, with 355/113 for pi), to
   the nearest cubic centimeter. Each log's value is rounded to the nearest cent, with halves going up.
+  That formula overstates a log that ends in a flare or a swelling, even one that's only in its trim.
 - **Cuts** take a whole kerf, unless the saw overhangs an end of the stem or the cut before. The
   stem's own ends need no cut. If two cuts would overlap, the one nearer the butt is the whole one.
 - **Ties** go to the plan whose first log is nearest the butt, then of the best grade, then of the
@@ -76,8 +77,8 @@ that a caller can use.
 - **Limits**, which keep memory and sums bounded, are 200 m of length, 20 m of diameter and a price of
   10,000,000,000.
 
-Time grows with the stem's length times the number of offers. The example takes about 4 ms, and a
-stem of 200 m with 1,000 offers takes about 1.5 s.
+Time grows with the stem's length times the number of offers and defects. The example takes about
+4 ms, and a stem of 200 m with 1,000 offers takes 1.5 to 3 s.
 
 ## What's proved, and what's tested
 
