@@ -1,7 +1,7 @@
 // These tests run the real main on a simulated machine.
 import server/scenarios { CommandResult, run_command, start_command, write_file }
-import /bucking { PriceList, Stem }
-import ./samples { SmallJob, array, object, real_job, with_places }
+import /bucking { Diameter, Grade, Offer, Price, PriceList, Stem }
+import ./samples { SmallJob, array, grade_of, object, real_job, stem_of, with_places }
 
 const example_prices: [u8] = embed "../examples/prices.json"
 const example_stem: [u8] = embed "../examples/stem.json"
@@ -112,6 +112,69 @@ test "the command prints the library's plan for a job of real size" (seed: u64) 
     command = "prices stem --kerf {job.kerf} --trim {job.trim}"
     expect run_command(command) == CommandResult { stdout: report.table_of(plan) }
     expect run_command("{command} --json") == CommandResult { stdout: report.json_of(plan) }
+  })
+}
+
+// A grade that buys logs of 4000 mm by the cubic meter.
+fn by_volume(name: Str, min_diameter: Diameter, price: Price) -> Grade {
+  Grade { name, min_diameter, pricing: :per_cubic_meter, offers: [Offer { length: 4000, price }] }
+}
+
+// Writes a stem with room for one log, whose 4000 mm are of even thickness. It then goes to
+// `top_diameter` over the 100 mm of trim.
+fn write_one_log(take grades: List<Grade>, diameter: Diameter, top_diameter: Diameter) {
+  write_file("prices", price_file(PriceList.new(grades)))
+  write_file("stem", stem_file(stem_of([(0, diameter), (4000, diameter), (4100, top_diameter)])))
+}
+
+fn one_log_table(row: Str, value: Str) -> CommandResult {
+  stdout = """
+    piece  from mm  to mm  grade  length mm  narrow end mm        m3  value
+    {row}
+
+    logs 4000 + trim 100 + kerf 0 + waste 0 = 4100 mm
+    value {value}
+
+    """
+
+  CommandResult { stdout }
+}
+
+test "a swelling in the trim adds nothing to a log's value" with scenarios {
+  with_tool(() => {
+    write_one_log([by_volume("saw", 300, 100)], 400, 500)
+    row = "log          0   4100  saw         4000            400  0.502655  50.27"
+    expect run_command("prices stem --kerf 8 --trim 100") == one_log_table(row, "50.27")
+  })
+}
+
+test "a thin trim takes nothing from a log's value, but is its narrow end" with scenarios {
+  with_tool(() => {
+    write_one_log([by_volume("saw", 300, 100)], 400, 300)
+    expected = [
+      `{"logs":[{"from_mm":0,"to_mm":4100,"grade":"saw","length_mm":4000,"narrow_end_mm":300,`,
+      `"volume_m3":0.502655,"value":50.27}],"cuts":[],"waste":[],`,
+      `"lengths_mm":{"logs":4000,"trim":100,"kerf":0,"waste":0},"value":50.27}`,
+    ]
+    expect run_command("prices stem --kerf 8 --trim 100 --json")
+      == CommandResult { stdout: "{expected.join("")}\n" }
+  })
+}
+
+test "a trim that's too thin lowers a log's grade, but not its volume" with scenarios {
+  with_tool(() => {
+    write_one_log([by_volume("saw", 300, 100), by_volume("pulp", 70, 30)], 400, 299)
+    row = "log          0   4100  pulp        4000            299  0.502655  15.08"
+    expect run_command("prices stem --kerf 8 --trim 100") == one_log_table(row, "15.08")
+  })
+}
+
+// As a saw log it brings 38.48, and would beat the post only if the swelling were paid for.
+test "a swelling in the trim doesn't sway the choice of grade" with scenarios {
+  with_tool(() => {
+    write_one_log([by_volume("saw", 250, 100), grade_of("post", 250, [(4000, 40)])], 350, 450)
+    row = "log          0   4100  post        4000            350  0.384845  40.00"
+    expect run_command("prices stem --kerf 8 --trim 100") == one_log_table(row, "40.00")
   })
 }
 
