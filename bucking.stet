@@ -151,6 +151,21 @@ pub fn plan(job: Job) -> Plan fails UnknownGrade {
   Plan { logs: chosen, cuts: around.cuts, waste: around.waste, lengths, value }
 }
 
+// Trim is never paid for. Take two logs of one grade and listed length, from any two plans for one
+// price list. If their paid wood has the same diameters, they have the same volume and value,
+// however long or thick their trim is.
+pub proof fn trim_is_never_paid_for(job: Job, log: Log, other_job: Job, other: Log) {
+  require job.knows_every_grade(), other_job.knows_every_grade()
+  require job.prices.grades == other_job.prices.grades
+  require plan(job).logs.has(log), plan(other_job).logs.has(other)
+  require log.grade == other.grade, log.length == other.length
+  require every up in 0..=log.length {
+    job.stem.diameter_at(log.from + up) == other_job.stem.diameter_at(other.from + up)
+  }
+
+  claim log.volume == other.volume and log.value == other.value
+}
+
 fn paid_length(chosen: [Log]) -> Int {
   proved require chosen.sum(log => log.length) <= stem.max_length
   claim result == chosen.sum(log => log.length)

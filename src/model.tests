@@ -24,14 +24,16 @@ fn log_for(job: Job, diameters: [Int], from: Int, rank: Size, offer: Offer) -> L
   grade = job.prices.grades[rank]
   to = from + offer.length + job.trim
   if to >= diameters.size { return none }
-  (lower, upper) = (diameters[from], diameters[to])
-  if min(lower, upper) < grade.min_diameter { return none }
+  narrow_end = min(diameters[from], diameters[to])
+  if narrow_end < grade.min_diameter { return none }
   for defect in job.stem.defects {
     if max(from, defect.from) >= min(to, defect.to) { continue }
     is_permitted = job.prices.grades[..rank + 1].any(better => defect.best_grade == better.name)
     if not is_permitted { return none }
   }
 
+  // The paid length begins at the butt end, and all of the trim is above it.
+  (lower, upper) = (diameters[from], diameters[from + offer.length])
   exact = 355.0 / 113.0 / 8.0 * F64((lower * lower + upper * upper) * offer.length) / 1000.0
   cubic_centimeters = (exact + 0.0000001).round().to_int() else panic("the stem is small")
   volume = CubicMeters.units(cubic_centimeters)
@@ -42,15 +44,7 @@ fn log_for(job: Job, diameters: [Int], from: Int, rank: Size, offer: Offer) -> L
   }
 
   if value == 0 { return none }
-  Log {
-    from,
-    to,
-    grade: grade.name,
-    length: offer.length,
-    narrow_end: min(lower, upper),
-    volume,
-    value,
-  }
+  Log { from, to, grade: grade.name, length: offer.length, narrow_end, volume, value }
 }
 
 // Every log that could be cut, in the order that ties are broken.
