@@ -14,11 +14,6 @@
   thinner, trim included. A waist between the ends doesn't count, so a log that's 400 mm at both ends
   and 50 mm in the middle meets a minimum of 300 mm. The alternative is to hold the whole log to the
   minimum. For now, a caller marks such a waist as a defect.
-- **Should a log's volume come from its two sawn ends alone?** Taken as yes, which overpays a log
-  that's cut at a flare or a swelling, and so draws the cuts there. A 4 m log that measures 600, 420,
-  380 and 345 mm at 0, 0.3, 1.3 and 4.1 m is paid as 0.75 m3, and holds 0.48. A swelling counts even
-  if it's only in the trim, so trim can raise a value. The alternatives are the diameter at the
-  middle, or a sum over the measurements, and the choice should match how the mill measures.
 - **What is a price for?** The spec doesn't say, so each grade is priced by the log or by the cubic
   meter, with a price for each of its lengths.
 - **Should an option that's given twice be refused?** Taken as no, as in most commands: the last value
@@ -34,8 +29,9 @@
    end.
 4. The plan can be sawn: every log lies on the stem, with a cut at each end that needs one.
 5. Logs, trim, kerf and waste add up to exactly the stem's length, and no wood is counted twice.
-6. Each log is valued as the price list says, the length of its trim is never paid for, and the
-   plan's value is the sum of its logs'.
+6. Each log is valued as the price list says, and the plan's value is the sum of its logs'. Trim is
+   never paid for: two logs of one grade and listed length, whose paid wood has the same diameters,
+   have the same volume and value, however long or thick their trim is.
 7. Input that makes no sense is refused with a reason, and never guessed at.
 8. Every cut frees a log, and waste is just the wood that no log or cut takes.
 9. A log worth nothing isn't cut, and a tie always goes to the plan that README.md's rule picks.
@@ -44,6 +40,8 @@
 
 ## Other rules
 
+- A log's volume is Smalian's, from the diameters where it begins and its listed length further up,
+  even though that overstates a flared log.
 - Measurements that are out of order or at the same position are refused, and not sorted or averaged.
 - A defect has to be at least 1 mm long and lie on the stem. Defects may overlap and come in any order.
 - Grade names are compared exactly and may be blank. A defect that names an unlisted one is refused.

@@ -13,20 +13,20 @@ prints
     piece  from mm  to mm  grade   length mm  narrow end mm        m3   value
     waste        0    592
     cut        592    600
-    log        600   5900  veneer       5200            365  0.689246  155.08
+    log        600   5900  veneer       5200            365  0.690739  155.42
     cut       5900   5908
-    log       5908  10908  saw          4900            290  0.416780   41.47
+    log       5908  10908  saw          4900            290  0.419019   41.69
     cut      10908  10916
-    log      10916  15916  saw          4900            206  0.243484   24.23
+    log      10916  15916  saw          4900            206  0.245077   24.39
     cut      15916  15924
     waste    15924  17892
     cut      17892  17900
-    log      17900  20400  post         2400            109  0.036238    3.25
+    log      17900  20400  post         2400            109  0.036653    3.25
     cut      20400  20408
     waste    20408  22000
 
     logs 17400 + trim 400 + kerf 48 + waste 4152 = 22000 mm
-    value 224.03
+    value 224.75
 
 Add `--json` for the same plan in JSON. [examples/prices.json](examples/prices.json) and
 [examples/stem.json](examples/stem.json) show every field of the two files. The command exits with 1
@@ -59,17 +59,20 @@ that a caller can use.
 ## How it measures
 
 - **Positions** are whole millimeters from the butt, and a log may begin at any of them. A log's
-  `from` and `to` include its trim, and its `length` doesn't.
+  `from` and `to` include its trim, and its `length` doesn't. The paid length begins at the log's
+  butt end, and all of the trim is at its top end.
 - **Measurements** run from the butt, at 0, to the top, so the last gives the stem's length. Between
   them, a diameter lies on a straight line, rounded down to a millimeter.
 - **Grades** are listed from best to worst. A log needs the grade's minimum diameter at both of its
-  sawn ends. A thinner waist between them isn't checked, so mark one as a defect.
+  sawn ends, trim included, and the thinner of those is its narrow end. A thinner waist between them
+  isn't checked, so mark one as a defect.
 - **A defect** holds any log that shares wood with it to its `best_grade` or lower. If that's null
   (`none` in Stet), no log may include it. A log may be cut right at a defect's edge, with no margin.
 - **Prices** are `per_log` or `per_cubic_meter`, with at most two decimal places. Volume is the mean
-  area of the sawn ends times the length without trim (Smalian's formula, with 355/113 for pi), to
-  the nearest cubic centimeter. Each log's value is rounded to the nearest cent, with halves going up.
-  That formula overstates a log that ends in a flare or a swelling, even one that's only in its trim.
+  area at the two ends of the paid length, times that length (Smalian's formula, with 355/113 for pi),
+  to the nearest cubic centimeter, however the log is priced. Each log's value is rounded to the
+  nearest cent, with halves going up. That formula overstates a log whose paid length begins or ends
+  in a flare or a swelling.
 - **Cuts** take a whole kerf, unless the saw overhangs an end of the stem or the cut before. The
   stem's own ends need no cut. If two cuts would overlap, the one nearer the butt is the whole one.
 - **Ties** go to the plan whose first log is nearest the butt, then of the best grade, then of the
@@ -87,10 +90,12 @@ Proved of `plan`, for every job, where "legal" is as [src/logs.stet](src/logs.st
 - The plan is legal, and no legal plan is worth more.
 - Of the legal plans that are worth as much and cut no worthless log, it's the one that the rule for
   ties picks.
-- Every log is a listed length plus trim, is thick enough for its grade at both ends, and is worth at
-  least a cent.
+- Every log is a listed length plus trim, is thick enough for its grade at both sawn ends, and is
+  worth at least a cent.
 - No log that shares wood with a defect, even by its trim, is sold above what the defect permits.
 - Diameters, volumes and values follow the formulas above, and the plan's value is its logs' sum.
+- Trim is never paid for. In any plans for one price list, two logs of one grade and listed length,
+  whose paid wood has the same diameters, have the same volume and value.
 - Every log has a cut at each end that needs one, and each cut is as wide as described above.
 - Every cut is against an end of a log that needs one, and the waste is just the wood that's a whole
   kerf or more from every log.

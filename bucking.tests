@@ -16,7 +16,8 @@ test "a whole plan, worked out by hand" {
     trim: 100,
   }
 
-  // The saw log's ends are 400 and 318 mm, so it has pi / 8 * (0.16 + 0.101124) * 4 cubic meters.
+  // The saw log's paid length goes from 400 to 320 mm, so it has pi / 8 * (0.16 + 0.1024) * 4 cubic
+  // meters. The pulp log's goes from 317 to 257 mm.
   expect plan(job) == Plan {
     logs: [
       Log {
@@ -25,8 +26,8 @@ test "a whole plan, worked out by hand" {
         grade: "saw",
         length: 4000,
         narrow_end: 318,
-        volume: 0.410173,
-        value: 41.02,
+        volume: 0.412177,
+        value: 41.22,
       },
       Log {
         from: 5108,
@@ -34,7 +35,7 @@ test "a whole plan, worked out by hand" {
         grade: "pulp",
         length: 3000,
         narrow_end: 255,
-        volume: 0.194992,
+        volume: 0.196198,
         value: 9.50,
       },
     ],
@@ -45,7 +46,7 @@ test "a whole plan, worked out by hand" {
     ],
     waste: [Span { from: 0, to: 992 }, Span { from: 8216, to: 8500 }],
     lengths: Lengths { logs: 7000, trim: 200, kerf: 24, waste: 1276 },
-    value: 50.52,
+    value: 50.72,
   }
 }
 

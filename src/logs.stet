@@ -3,9 +3,10 @@
 import json { Json }
 import ./job { Job }
 import ./prices { CubicMeters, Grade, LogLength, Money, Offer, cents_for, smalian }
-import ./stem { Diameter, Position }
+import ./stem { Diameter, Position, Stem }
 
-// The log is sawn at `from` and `to`, so that stretch includes its trim, and `length` doesn't.
+// The log is sawn at `from` and `to`. Its paid `length` begins at `from`, and the rest is trim.
+// `narrow_end` is the thinner sawn end, and `volume` is of the paid length alone.
 pub data Log {
   from: Position,
   to: Position,
@@ -34,14 +35,20 @@ pub spec fn qualifies(job: Job, rank: Int, from: Int, to: Int) -> Bool {
     and job.is_sound_for(rank, from, to)
 }
 
+// The volume of the paid length of a log that begins at `from`. The trim has no part in it.
+pub spec fn paid_cubic_centimeters(stem: Stem, from: Int, length: Int) -> Int {
+  require 0 <= from <= from + length <= stem.length()
+
+  smalian(stem.diameter_at(from), stem.diameter_at(from + length), length)
+}
+
 // Whether the log is this offer's, and is measured and valued as the price list says.
 pub spec fn is_sold_as(job: Job, log: Log, grade: Grade, offer: Offer) -> Bool {
   log.grade == grade.name
     and log.length == offer.length
     and log.from + offer.length + job.trim == log.to <= job.stem.length()
     and log.narrow_end == min(job.stem.diameter_at(log.from), job.stem.diameter_at(log.to))
-    and log.volume.units
-      == smalian(job.stem.diameter_at(log.from), job.stem.diameter_at(log.to), offer.length)
+    and log.volume.units == paid_cubic_centimeters(job.stem, log.from, offer.length)
     and log.value.units == cents_for(grade.pricing, offer.price.units, log.volume.units)
 }
 

@@ -88,7 +88,7 @@ pub spec fn smalian(lower: Int, upper: Int, length: Int) -> Int {
   (355 * (lower * lower + upper * upper) * length + divisor / 2) / divisor
 }
 
-// The volume that's paid for, from the diameters of a log's ends and its length without trim.
+// The volume that's paid for, from a log's paid length and the diameters at that length's ends.
 pub fn volume(lower: Diameter, upper: Diameter, length: LogLength) -> CubicMeters {
   claim result.units == smalian(lower, upper, length)
   claim 0 <= result.units <= length * max_cubic_centimeters_per_mm

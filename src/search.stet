@@ -3,10 +3,10 @@
 // millimeter, and cutting some log there and making the most of what's left.
 import ./job { Job }
 import ./logs {
-  Log, all_pay, are_spaced, comes_first, is_legal, is_legal_log, is_sold_as, qualifies, total_cents,
-  wins_tie,
+  Log, all_pay, are_spaced, comes_first, is_legal, is_legal_log, is_sold_as, paid_cubic_centimeters,
+  qualifies, total_cents, wins_tie,
 }
-import ./prices { Money, max_cents, cents_for, smalian, volume }
+import ./prices { Money, max_cents, cents_for, volume }
 import ./stem { Diameter, Position }
 
 part search_proof
@@ -115,7 +115,8 @@ fn outlook_from(
 
       to = from + offer.length + job.trim
       if to > reaches[rank] or diameters[to] < grade.min_diameter { continue }
-      value = grade.pricing.value(offer.price, volume(diameters[from], diameters[to], offer.length))
+      paid_volume = volume(diameters[from], diameters[from + offer.length], offer.length)
+      value = grade.pricing.value(offer.price, paid_volume)
       worth = value + outlooks[after_cut(job, to)].worth
 
       // Cutting here wins a tie with cutting further up, unless the log would bring nothing.
@@ -169,14 +170,13 @@ fn log_at(job: Job, from: Position, choice: Choice) -> Log {
   offer = grade.offers[choice.offer]
   to = from + offer.length + job.trim
   lower = job.stem.diameter_at(from)
-  upper = job.stem.diameter_at(to)
-  paid_volume = volume(lower, upper, offer.length)
+  paid_volume = volume(lower, job.stem.diameter_at(from + offer.length), offer.length)
   Log {
     from,
     to,
     grade: grade.name,
     length: offer.length,
-    narrow_end: min(lower, upper),
+    narrow_end: min(lower, job.stem.diameter_at(to)),
     volume: paid_volume,
     value: grade.pricing.value(offer.price, paid_volume),
   }

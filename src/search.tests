@@ -30,6 +30,12 @@ test "the narrow end is measured past the trim, and may be the lower end" {
   expect outline(job_of(stem_of([(0, 100), (4000, 900)]), grades)) == "saw 500-3600"
 }
 
+test "a waist where the paid length ends counts for the volume, but not for the grade" {
+  saw = grade_of("saw", 300, [(4000, 40)])
+  logs = best_logs(job_of(stem_of([(0, 400), (4000, 200), (4100, 350)]), [saw]))
+  expect logs.map(log => (log.narrow_end, log.volume)) == [(350, 0.314159)]
+}
+
 test "a defect that only the trim touches still lowers the grade" {
   grades: List<Grade> = [grade_of("saw", 0, [(3000, 40)]), grade_of("pulp", 0, [(3000, 5)])]
   rot = Defect { from: 3099, to: 3200, best_grade: "pulp" }

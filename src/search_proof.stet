@@ -22,12 +22,7 @@ spec fn log_cents(job: Job, from: Int, rank: Int, index: Int) -> Int {
 
   grade = job.prices.grades[rank]
   offer = grade.offers[index]
-  upper = job.stem.diameter_at(end_of(job, from, rank, index))
-  cents_for(
-    grade.pricing,
-    offer.price.units,
-    smalian(job.stem.diameter_at(from), upper, offer.length),
-  )
+  cents_for(grade.pricing, offer.price.units, paid_cubic_centimeters(job.stem, from, offer.length))
 }
 
 // What the wood above `from` is worth if this log is cut first.
