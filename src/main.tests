@@ -214,10 +214,27 @@ test "a wrong command line or a missing file exits with 2" with scenarios {
   })
 }
 
-test "an option that's given twice has its last value" with scenarios {
+test "a kerf or a trim that's given twice is refused" with scenarios {
+  (options, repeated) = each(
+    ("--kerf 50 --kerf 8 --trim 100", "--kerf"),
+    ("--kerf 50 --trim 100 --kerf 8", "--kerf"),
+    ("--kerf x --kerf 8 --trim 100", "--kerf"),
+    ("--kerf=8 --kerf=8 --kerf 8 --trim 100 --json", "--kerf"),
+    ("--trim 100 --kerf 8 --trim=100", "--trim"),
+    ("--kerf 8 --trim=0 --trim 100", "--trim"),
+  )
+
   with_tool(() => {
-    expect run_command("prices stem --kerf 50 --trim 100 --kerf 8")
-      == CommandResult { stdout: example_table.utf8_lossy() }
+    expect run_command("prices stem {options}")
+      == refusal(2, "{repeated} was given twice (see --help)")
+  })
+}
+
+test "a second --json is harmless" with scenarios {
+  with_tool(() => {
+    once = run_command("prices stem --kerf 8 --trim 100 --json")
+    expect once.exit_code == 0
+    expect run_command("prices stem --json --kerf 8 --trim 100 --json") == once
   })
 }
 
