@@ -16,9 +16,6 @@
   minimum. For now, a caller marks such a waist as a defect.
 - **What is a price for?** The spec doesn't say, so each grade is priced by the log or by the cubic
   meter, with a price for each of its lengths.
-- **Should an option that's given twice be refused?** Taken as no, as in most commands: the last value
-  is used and the others aren't read, so `--kerf 50 --kerf 8` and `--kerf x --kerf 8` both plan with
-  8. A field that's repeated in a file is refused, and rule 7 could ask the same here.
 
 ## Rules that must always hold
 
@@ -32,7 +29,8 @@
 6. Each log is valued as the price list says, and the plan's value is the sum of its logs'. Trim is
    never paid for: two logs of one grade and listed length, whose paid wood has the same diameters,
    have the same volume and value, however long or thick their trim is.
-7. Input that makes no sense is refused with a reason, and never guessed at.
+7. Input that makes no sense is refused with a reason, and never guessed at, on the command line as in
+   the files.
 8. Every cut frees a log, and waste is just the wood that no log or cut takes.
 9. A log worth nothing isn't cut, and a tie always goes to the plan that README.md's rule picks.
 10. The table and the JSON show each piece of the plan once, in order, and output that was lost never

@@ -33,6 +33,9 @@ Add `--json` for the same plan in JSON. [examples/prices.json](examples/prices.j
 for a mistake in a file, 2 for a wrong command line or a file that can't be read, and 3 if its output
 was lost. If a pipe's reader leaves early, as `head` does, it exits with 141 like other tools.
 
+Giving `--kerf` or `--trim` more than once is a wrong command line, even with the same value. A second
+`--json` is accepted.
+
 ## The library
 
 Add it to your project with `stet add PATH/TO/THIS/FOLDER forest/bucking`.
@@ -117,7 +120,8 @@ The rest is only tested:
   repeated and out-of-range fields are refused.
 - **The table and the JSON** show each piece of a drawn job's plan once, in order, with its own
   numbers. How the columns line up is tested on examples.
-- **The command** prints the library's plan for drawn jobs, and each exit code has an example.
+- **The command** prints the library's plan for drawn jobs. Each exit code has an example, and so has
+  each option that's given twice.
 - **Which functions another project can call,** and what each one requires, match a fixed list.
 
 Drawn jobs are either stems of up to 12 mm, where ties and exact fits are common, or of real size: 10

@@ -61,7 +61,7 @@ fn report_failure(failure: Failure) -> u8 {
 
 fn main() -> u8 {
   // The help is printed here, so that losing it has the same exit code as losing a plan.
-  options = cli.read<Options>("buck", prints_help: false) catch e {
+  options = cli.read<Options>("buck", reject_repeats: true, prints_help: false) catch e {
     if e.reason is not :help { return cli.report(e) }
     print(e.help.map(line => "{line}\n").join("")) catch failure { return report_failure(failure) }
     return 0
