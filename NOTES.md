@@ -2,20 +2,7 @@
 
 ## Open questions about the spec
 
-- **Does a log touch a defect if it ends just where the defect begins?** Taken as no: they touch if
-  they share any wood. Plans often cut right there: the example's veneer log begins at 600 mm, where
-  the rot ends. Counting that as touching moves the example's logs by 1 mm, and leaves its value as
-  it is. For now, a caller who wants a margin widens the defect.
-- **Must every cut take a whole kerf?** Taken as no: the saw may overhang the stem's end or the cut
-  before, and then destroys only the wood that's there. Two logs are always a whole kerf apart or
-  more, and the stem's own two ends need no cut. So a plan may ask for a 1 mm shaving off the butt
-  with an 8 mm saw. Whole kerfs would rule that out, and lose a log that only just fits.
-- **Which end is the narrow one, on a stem that swells?** Whichever of the log's two sawn ends is
-  thinner, trim included. A waist between the ends doesn't count, so a log that's 400 mm at both ends
-  and 50 mm in the middle meets a minimum of 300 mm. The alternative is to hold the whole log to the
-  minimum. For now, a caller marks such a waist as a defect.
-- **What is a price for?** The spec doesn't say, so each grade is priced by the log or by the cubic
-  meter, with a price for each of its lengths.
+None.
 
 ## Rules that must always hold
 
@@ -38,8 +25,13 @@
 
 ## Other rules
 
+- A log that ends just where a defect begins, or begins just where one ends, doesn't touch it.
+- The saw may overhang an end of the stem or the cut before, so a cut may be narrower than the kerf.
+  Two logs are always a whole kerf apart or more.
+- The minimum diameter is checked at a log's two sawn ends, and a waist between them doesn't count.
 - A log's volume is Smalian's, from the diameters where it begins and its listed length further up,
   even though that overstates a flared log.
+- A grade is priced by the log or by the cubic meter, with a price for each of its lengths.
 - Measurements that are out of order or at the same position are refused, and not sorted or averaged.
 - A defect has to be at least 1 mm long and lie on the stem. Defects may overlap and come in any order.
 - Grade names are compared exactly and may be blank. A defect that names an unlisted one is refused.
