@@ -75,7 +75,8 @@ that a caller can use.
   area at the two ends of the paid length, times that length (Smalian's formula, with 355/113 for pi),
   to the nearest cubic centimeter, however the log is priced. Each log's value is rounded to the
   nearest cent, with halves going up. That formula overstates a log whose paid length begins or ends
-  in a flare or a swelling.
+  in a flare or a swelling. Those two diameters are estimated like any others, so measure where a
+  swelling begins, or the line up to it will thicken the wood below.
 - **Cuts** take a whole kerf, unless the saw overhangs an end of the stem or the cut before. The
   stem's own ends need no cut. If two cuts would overlap, the one nearer the butt is the whole one.
 - **Ties** go to the plan whose first log is nearest the butt, then of the best grade, then of the
