@@ -6,16 +6,19 @@ None.
 
 ## Rules that must always hold
 
-1. No other legal plan is worth more than the one I get.
+1. No other legal plan is worth more than the one I get, with logs scaled, priced and accepted as the
+   price list says.
 2. A log that touches a defect, even with its trim, is never sold above the grade that the defect
    permits.
 3. Every log is one that the mill takes: a listed length plus trim, and thick enough at its narrow
-   end.
+   end. No log is anywhere thicker than its grade's largest diameter, even between its ends or in its
+   trim.
 4. The plan can be sawn: every log lies on the stem, with a cut at each end that needs one.
 5. Logs, trim, kerf and waste add up to exactly the stem's length, and no wood is counted twice.
 6. Each log is valued as the price list says, and the plan's value is the sum of its logs'. Trim is
-   never paid for: two logs of one grade and listed length, whose paid wood has the same diameters,
-   have the same volume and value, however long or thick their trim is.
+   never paid for, under any scaling: two logs of one grade and listed length, whose paid wood has the
+   same diameters, have the same scaled diameter, class, volume and value, however long or thick their
+   trim is.
 7. Input that makes no sense is refused with a reason, and never guessed at, on the command line as in
    the files.
 8. Every cut frees a log, and waste is just the wood that no log or cut takes.
@@ -29,9 +32,17 @@ None.
 - The saw may overhang an end of the stem or the cut before, so a cut may be narrower than the kerf.
   Two logs are always a whole kerf apart or more.
 - The minimum diameter is checked at a log's two sawn ends, and a waist between them doesn't count.
-- A log's volume is Smalian's, from the diameters where it begins and its listed length further up,
-  even though that overstates a flared log.
-- A grade is priced by the log or by the cubic meter, with a price for each of its lengths.
+- The largest diameter is checked at every millimeter, both sawn ends included, and exactly that
+  diameter passes. Wood that's too thick for one grade may go to any other, better or worse.
+- A grade's scaling gives a log's volume and scaled diameter. The default, `ends`, is Smalian's, even
+  though that overstates a flared log. The others are `small_end`, `middle` and `solid`.
+- A grade is priced by the log or by the cubic meter, with a price for each of its lengths. The last
+  class that a log's scaled diameter reaches replaces that price for the whole log, even with a lower
+  one or 0. Classes never change which logs a grade accepts.
+- Every log shows its scaled diameter and the price that it got.
+- An unknown scaling, a largest diameter below the grade's minimum, and classes whose minimums don't
+  strictly rise are refused, and the message names the field.
+- `scaling`, `max_diameter_mm` and `classes` may be left out, but may not be null.
 - Measurements that are out of order or at the same position are refused, and not sorted or averaged.
 - A defect has to be at least 1 mm long and lie on the stem. Defects may overlap and come in any order.
 - Grade names are compared exactly and may be blank. A defect that names an unlisted one is refused.
