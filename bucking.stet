@@ -152,8 +152,8 @@ pub fn plan(job: Job) -> Plan fails UnknownGrade {
 }
 
 // Trim is never paid for. Take two logs of one grade and listed length, from any two plans for one
-// price list. If their paid wood has the same diameters, they have the same volume and value,
-// however long or thick their trim is.
+// price list. If their paid wood has the same diameters, they have the same scaled diameter,
+// price, volume and value, however long or thick their trim is.
 pub proof fn trim_is_never_paid_for(job: Job, log: Log, other_job: Job, other: Log) {
   require job.knows_every_grade(), other_job.knows_every_grade()
   require job.prices.grades == other_job.prices.grades
@@ -163,6 +163,7 @@ pub proof fn trim_is_never_paid_for(job: Job, log: Log, other_job: Job, other: L
     job.stem.diameter_at(log.from + up) == other_job.stem.diameter_at(other.from + up)
   }
 
+  claim log.scaled_diameter == other.scaled_diameter and log.price == other.price
   claim log.volume == other.volume and log.value == other.value
 }
 

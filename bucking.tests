@@ -26,7 +26,9 @@ test "a whole plan, worked out by hand" {
         grade: "saw",
         length: 4000,
         narrow_end: 318,
+        scaled_diameter: 320,
         volume: 0.412177,
+        price: 100,
         value: 41.22,
       },
       Log {
@@ -35,7 +37,9 @@ test "a whole plan, worked out by hand" {
         grade: "pulp",
         length: 3000,
         narrow_end: 255,
+        scaled_diameter: 257,
         volume: 0.196198,
+        price: 9.50,
         value: 9.50,
       },
     ],

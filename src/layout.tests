@@ -6,7 +6,9 @@ fn outline(ends: [(Position, Position)], kerf: Position = 10) -> Text {
     grade: "saw",
     length: to - from,
     narrow_end: 0,
+    scaled_diameter: 0,
     volume: 0,
+    price: 0,
     value: 0,
   })
 

@@ -2,18 +2,21 @@
 // against these rules.
 import json { Json }
 import ./job { Job }
-import ./prices { CubicMeters, Grade, LogLength, Money, Offer, cents_for, smalian }
+import ./prices { CubicMeters, Grade, LogLength, Money, Offer, Price, cents_for, smalian }
 import ./stem { Diameter, Position, Stem }
 
 // The log is sawn at `from` and `to`. Its paid `length` begins at `from`, and the rest is trim.
-// `narrow_end` is the thinner sawn end, and `volume` is of the paid length alone.
+// `narrow_end` is the thinner sawn end, and `scaled_diameter` and `volume` are of the paid length
+// alone. `price` is by the log or by the cubic meter, as the grade says.
 pub data Log {
   from: Position,
   to: Position,
   grade: Text,
   length: LogLength,
   narrow_end: Diameter,
+  scaled_diameter: Diameter,
   volume: CubicMeters,
+  price: Price,
   value: Money,
 }
 
@@ -22,6 +25,7 @@ Log is Json {
   to as "to_mm"
   length as "length_mm"
   narrow_end as "narrow_end_mm"
+  scaled_diameter as "scaled_mm"
   volume as "volume_m3"
 }
 
@@ -33,6 +37,13 @@ pub spec fn qualifies(job: Job, rank: Int, from: Int, to: Int) -> Bool {
     and job.stem.diameter_at(from) >= job.prices.grades[rank].min_diameter
     and job.stem.diameter_at(to) >= job.prices.grades[rank].min_diameter
     and job.is_sound_for(rank, from, to)
+}
+
+// The diameter that a log that begins at `from` is priced by. The trim has no part in it.
+pub spec fn scaled_millimeters(stem: Stem, from: Int, length: Int) -> Int {
+  require 0 <= from <= from + length <= stem.length()
+
+  min(stem.diameter_at(from), stem.diameter_at(from + length))
 }
 
 // The volume of the paid length of a log that begins at `from`. The trim has no part in it.
@@ -48,8 +59,10 @@ pub spec fn is_sold_as(job: Job, log: Log, grade: Grade, offer: Offer) -> Bool {
     and log.length == offer.length
     and log.from + offer.length + job.trim == log.to <= job.stem.length()
     and log.narrow_end == min(job.stem.diameter_at(log.from), job.stem.diameter_at(log.to))
+    and log.scaled_diameter == scaled_millimeters(job.stem, log.from, offer.length)
     and log.volume.units == paid_cubic_centimeters(job.stem, log.from, offer.length)
-    and log.value.units == cents_for(grade.pricing, offer.price.units, log.volume.units)
+    and log.price == offer.price
+    and log.value.units == cents_for(grade.pricing, log.price.units, log.volume.units)
 }
 
 pub spec fn is_legal_log(job: Job, log: Log) -> Bool {

@@ -36,10 +36,10 @@ test "a cut with no kerf is listed between the pieces that it parts" with scenar
   with_tool(() => {
     write_short_stem(`{"from_mm": 0, "to_mm": 600, "best_grade": null}`)
     expect run_command("prices short --kerf 0 --trim 0").stdout == """
-      piece  from mm  to mm  grade  length mm  narrow end mm        m3  value
+      piece  from mm  to mm  grade  length mm  narrow end mm  scaled mm        m3  price  value
       waste        0    600
       cut        600    600
-      log        600   3000  post        2400            200  0.075398   3.25
+      log        600   3000  post        2400            200        200  0.075398   3.25   3.25
 
       logs 2400 + trim 0 + kerf 0 + waste 600 = 3000 mm
       value 3.25
@@ -53,8 +53,8 @@ test "the plan in JSON" with scenarios {
     write_short_stem("")
     expected = [
       `{"logs":[{"from_mm":0,"to_mm":2500,"grade":"post","length_mm":2400,"narrow_end_mm":200,`,
-      `"volume_m3":0.075398,"value":3.25}],"cuts":[{"from_mm":2500,"to_mm":2508}],`,
-      `"waste":[{"from_mm":2508,"to_mm":3000}],`,
+      `"scaled_mm":200,"volume_m3":0.075398,"price":3.25,"value":3.25}],`,
+      `"cuts":[{"from_mm":2500,"to_mm":2508}],"waste":[{"from_mm":2508,"to_mm":3000}],`,
       `"lengths_mm":{"logs":2400,"trim":100,"kerf":8,"waste":492},"value":3.25}`,
     ]
     expect run_command("prices short --kerf 8 --trim 100 --json")
@@ -127,9 +127,11 @@ fn write_one_log(take grades: List<Grade>, diameter: Diameter, top_diameter: Dia
   write_file("stem", stem_file(stem_of([(0, diameter), (4000, diameter), (4100, top_diameter)])))
 }
 
-fn one_log_table(row: Str, value: Str) -> CommandResult {
+// A column is as wide as its widest cell, and a price may be wider than its heading.
+fn one_log_table(row: Str, value: Str, price_width: Size = 5) -> CommandResult {
+  price = "price".pad_start(price_width)
   stdout = """
-    piece  from mm  to mm  grade  length mm  narrow end mm        m3  value
+    piece  from mm  to mm  grade  length mm  narrow end mm  scaled mm        m3  {price}  value
     {row}
 
     logs 4000 + trim 100 + kerf 0 + waste 0 = 4100 mm
@@ -143,8 +145,10 @@ fn one_log_table(row: Str, value: Str) -> CommandResult {
 test "a swelling in the trim adds nothing to a log's value" with scenarios {
   with_tool(() => {
     write_one_log([by_volume("saw", 300, 100)], 400, 500)
-    row = "log          0   4100  saw         4000            400  0.502655  50.27"
-    expect run_command("prices stem --kerf 8 --trim 100") == one_log_table(row, "50.27")
+    row =
+      "log          0   4100  saw         4000            400        400  0.502655  100.00  50.27"
+    expect run_command("prices stem --kerf 8 --trim 100")
+      == one_log_table(row, "50.27", price_width: 6)
   })
 }
 
@@ -153,7 +157,7 @@ test "a thin trim takes nothing from a log's value, but is its narrow end" with 
     write_one_log([by_volume("saw", 300, 100)], 400, 300)
     expected = [
       `{"logs":[{"from_mm":0,"to_mm":4100,"grade":"saw","length_mm":4000,"narrow_end_mm":300,`,
-      `"volume_m3":0.502655,"value":50.27}],"cuts":[],"waste":[],`,
+      `"scaled_mm":400,"volume_m3":0.502655,"price":100.00,"value":50.27}],"cuts":[],"waste":[],`,
       `"lengths_mm":{"logs":4000,"trim":100,"kerf":0,"waste":0},"value":50.27}`,
     ]
     expect run_command("prices stem --kerf 8 --trim 100 --json")
@@ -164,7 +168,8 @@ test "a thin trim takes nothing from a log's value, but is its narrow end" with 
 test "a trim that's too thin lowers a log's grade, but not its volume" with scenarios {
   with_tool(() => {
     write_one_log([by_volume("saw", 300, 100), by_volume("pulp", 70, 30)], 400, 299)
-    row = "log          0   4100  pulp        4000            299  0.502655  15.08"
+    row =
+      "log          0   4100  pulp        4000            299        400  0.502655  30.00  15.08"
     expect run_command("prices stem --kerf 8 --trim 100") == one_log_table(row, "15.08")
   })
 }
@@ -173,7 +178,8 @@ test "a trim that's too thin lowers a log's grade, but not its volume" with scen
 test "a swelling in the trim doesn't sway the choice of grade" with scenarios {
   with_tool(() => {
     write_one_log([by_volume("saw", 250, 100), grade_of("post", 250, [(4000, 40)])], 350, 450)
-    row = "log          0   4100  post        4000            350  0.384845  40.00"
+    row =
+      "log          0   4100  post        4000            350        350  0.384845  40.00  40.00"
     expect run_command("prices stem --kerf 8 --trim 100") == one_log_table(row, "40.00")
   })
 }

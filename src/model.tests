@@ -34,17 +34,28 @@ fn log_for(job: Job, diameters: [Int], from: Int, rank: Size, offer: Offer) -> L
 
   // The paid length begins at the butt end, and all of the trim is above it.
   (lower, upper) = (diameters[from], diameters[from + offer.length])
+  scaled_diameter = min(lower, upper)
   exact = 355.0 / 113.0 / 8.0 * F64((lower * lower + upper * upper) * offer.length) / 1000.0
   cubic_centimeters = (exact + 0.0000001).round().to_int() else panic("the stem is small")
   volume = CubicMeters.units(cubic_centimeters)
+  price = offer.price
   value = match grade.pricing {
-    :per_log => offer.price
-    :per_cubic_meter =>
-      Money.units(offer.price.units).mul(volume, :half_up) else panic("it's cheap")
+    :per_log => price
+    :per_cubic_meter => Money.units(price.units).mul(volume, :half_up) else panic("it's cheap")
   }
 
   if value == 0 { return none }
-  Log { from, to, grade: grade.name, length: offer.length, narrow_end, volume, value }
+  Log {
+    from,
+    to,
+    grade: grade.name,
+    length: offer.length,
+    narrow_end,
+    scaled_diameter,
+    volume,
+    price,
+    value,
+  }
 }
 
 // Every log that could be cut, in the order that ties are broken.

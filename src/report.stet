@@ -4,10 +4,22 @@ import unicode { Align }
 import /bucking { Log, Plan, Span }
 
 const headings: List<Text> = [
-  "piece", "from mm", "to mm", "grade", "length mm", "narrow end mm", "m3", "value",
+  "piece", "from mm", "to mm", "grade", "length mm", "narrow end mm", "scaled mm", "m3", "price",
+  "value",
 ]
 
-const alignments: List<Align> = [:left, :right, :right, :left, :right, :right, :right, :right]
+const alignments: List<Align> = [
+  :left,
+  :right,
+  :right,
+  :left,
+  :right,
+  :right,
+  :right,
+  :right,
+  :right,
+  :right,
+]
 
 data Row { span: Span, cells: List<Text> }
 
@@ -29,7 +41,15 @@ pub fn table_of(plan: Plan) -> Text {
 
 fn log_row(log: Log) -> Row {
   var row = span_row("log", Span { from: log.from, to: log.to })
-  row.cells.append([log.grade, "{log.length}", "{log.narrow_end}", "{log.volume}", "{log.value}"])
+  row.cells.append([
+    log.grade,
+    "{log.length}",
+    "{log.narrow_end}",
+    "{log.scaled_diameter}",
+    "{log.volume}",
+    "{log.price}",
+    "{log.value}",
+  ])
   row
 }
 

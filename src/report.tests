@@ -10,8 +10,10 @@ fn check_table(job: Job) {
   plan = bucking.plan(job)
   table_text = table_of(plan)
   lines = table_text.lines()
-  expect cells_of(lines[0])
-    == ["piece", "from mm", "to mm", "grade", "length mm", "narrow end mm", "m3", "value"]
+  expect cells_of(lines[0]) == [
+    "piece", "from mm", "to mm", "grade", "length mm", "narrow end mm", "scaled mm", "m3", "price",
+    "value",
+  ]
 
   // Each piece has one row, with its own numbers, and there are no other rows.
   rows = lines[1..lines.size - 3].map(line => cells_of(line))
@@ -46,7 +48,9 @@ fn expected_cells(log: Log) -> List<Text> {
     log.grade,
     "{log.length}",
     "{log.narrow_end}",
+    "{log.scaled_diameter}",
     with_places(log.volume.units, 6),
+    with_places(log.price.units, 2),
     with_places(log.value.units, 2),
   ]
 }
@@ -67,7 +71,9 @@ fn expected_json(plan: Plan) -> Text {
     ("grade", "\"{log.grade}\""),
     ("length_mm", "{log.length}"),
     ("narrow_end_mm", "{log.narrow_end}"),
+    ("scaled_mm", "{log.scaled_diameter}"),
     ("volume_m3", with_places(log.volume.units, 6)),
+    ("price", with_places(log.price.units, 2)),
     ("value", with_places(log.value.units, 2)),
   ]))
 

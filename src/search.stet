@@ -170,14 +170,17 @@ fn log_at(job: Job, from: Position, choice: Choice) -> Log {
   offer = grade.offers[choice.offer]
   to = from + offer.length + job.trim
   lower = job.stem.diameter_at(from)
-  paid_volume = volume(lower, job.stem.diameter_at(from + offer.length), offer.length)
+  upper = job.stem.diameter_at(from + offer.length)
+  paid_volume = volume(lower, upper, offer.length)
   Log {
     from,
     to,
     grade: grade.name,
     length: offer.length,
     narrow_end: min(lower, job.stem.diameter_at(to)),
+    scaled_diameter: min(lower, upper),
     volume: paid_volume,
+    price: offer.price,
     value: grade.pricing.value(offer.price, paid_volume),
   }
 }
