@@ -96,6 +96,19 @@ pub fn plan(job: Job) -> Plan fails UnknownGrade {
     }
   }
 
+  // No log jams its mill, at a sawn end or anywhere between.
+  claim if succeeds {
+    every log in result.logs {
+      every grade in job.prices.grades {
+        every at in 0..=top {
+          if grade.name == log.grade and log.from <= at <= log.to {
+            job.stem.diameter_at(at) <= grade.max_diameter
+          }
+        }
+      }
+    }
+  }
+
   // The plan can be sawn.
   claim if succeeds {
     (every log in result.logs { is_cut_free(log, result.cuts, top) })

@@ -72,7 +72,19 @@ test "so is a mistake in a price list" {
     == "grades[0].offers[1] repeats a length"
 }
 
-// Between them, these have every kind of record, and every field.
+// Adds fields to the grade of `whole_prices`.
+fn grade_refusal(fields: Str) -> Text {
+  list_refusal(whole_prices.replace(`"pricing"`, "{fields}, \"pricing\""))
+}
+
+test "a largest diameter has a diameter's limits, and isn't null" {
+  expect grade_refusal(`"max_diameter_mm": 20000`) == "accepted"
+  expect grade_refusal(`"max_diameter_mm": 20001`)
+    == `"grades[0].max_diameter_mm": must be 0 to 20000`
+  expect grade_refusal(`"max_diameter_mm": null`) == `"grades[0].max_diameter_mm": is null`
+}
+
+// Between them, these have every kind of record, and every field that's needed.
 const whole_prices: Text = prices_with(`{"length_mm": 4000, "price": 19.99}`)
 const whole_stem: Text = stem_with(`{"from_mm": 1, "to_mm": 2, "best_grade": null}`)
 

@@ -29,13 +29,21 @@ Log is Json {
   volume as "volume_m3"
 }
 
-// Whether the stretch from `from` to `to` lies on the stem, and is thick and sound enough for the
-// grade of this rank.
+// Whether no diameter from `from` to `to`, both included, is above `largest`.
+pub spec fn passes_through(stem: Stem, largest: Int, from: Int, to: Int) -> Bool {
+  require 0 <= from, to <= stem.length()
+
+  every at in from..to + 1 { stem.diameter_at(at) <= largest }
+}
+
+// Whether the stretch from `from` to `to` lies on the stem, and is thick, slim and sound enough for
+// the grade of this rank.
 pub spec fn qualifies(job: Job, rank: Int, from: Int, to: Int) -> Bool {
   0 <= rank < job.prices.grades.size
     and 0 <= from < to <= job.stem.length()
     and job.stem.diameter_at(from) >= job.prices.grades[rank].min_diameter
     and job.stem.diameter_at(to) >= job.prices.grades[rank].min_diameter
+    and passes_through(job.stem, job.prices.grades[rank].max_diameter, from, to)
     and job.is_sound_for(rank, from, to)
 }
 

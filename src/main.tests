@@ -66,6 +66,7 @@ fn price_file(prices: PriceList) -> Text {
   grades = prices.grades.map(grade => object([
     ("name", "\"{grade.name}\""),
     ("min_diameter_mm", "{grade.min_diameter}"),
+    ("max_diameter_mm", "{grade.max_diameter}"),
     ("pricing", if grade.pricing is :per_log { `"per_log"` } else { `"per_cubic_meter"` }),
     (
       "offers",
@@ -120,11 +121,15 @@ fn by_volume(name: Str, min_diameter: Diameter, price: Price) -> Grade {
   Grade { name, min_diameter, pricing: :per_cubic_meter, offers: [Offer { length: 4000, price }] }
 }
 
+fn write_job(take grades: List<Grade>, stem: Stem) {
+  write_file("prices", price_file(PriceList.new(grades)))
+  write_file("stem", stem_file(stem))
+}
+
 // Writes a stem with room for one log, whose 4000 mm are of even thickness. It then goes to
 // `top_diameter` over the 100 mm of trim.
 fn write_one_log(take grades: List<Grade>, diameter: Diameter, top_diameter: Diameter) {
-  write_file("prices", price_file(PriceList.new(grades)))
-  write_file("stem", stem_file(stem_of([(0, diameter), (4000, diameter), (4100, top_diameter)])))
+  write_job(grades, stem_of([(0, diameter), (4000, diameter), (4100, top_diameter)]))
 }
 
 // A column is as wide as its widest cell, and a price may be wider than its heading.
@@ -181,6 +186,56 @@ test "a swelling in the trim doesn't sway the choice of grade" with scenarios {
     row =
       "log          0   4100  post        4000            350        350  0.384845  40.00  40.00"
     expect run_command("prices stem --kerf 8 --trim 100") == one_log_table(row, "40.00")
+  })
+}
+
+// The swellings at 2000 and 10159 are a millimeter too thick, and the one at 6100 just passes.
+test "a swelling in a log or in its trim keeps it from a mill that it would jam" with scenarios {
+  saw = Grade { ..by_volume("saw", 200, 100), max_diameter: 400 }
+  stem = stem_of([
+    (0, 380),
+    (1900, 380),
+    (2000, 401),
+    (2100, 380),
+    (6000, 380),
+    (6100, 400),
+    (6200, 380),
+    (10109, 380),
+    (10159, 401),
+    (10209, 380),
+  ])
+
+  with_tool(() => {
+    write_job([saw, by_volume("pulp", 70, 30)], stem)
+    expect run_command("prices stem --kerf 8 --trim 100") == CommandResult {
+      stdout: """
+        piece  from mm  to mm  grade  length mm  narrow end mm  scaled mm        m3   price  value
+        waste        0   1993
+        cut       1993   2001
+        log       2001   6101  saw         4000            399        380  0.478150  100.00  47.82
+        cut       6101   6109
+        log       6109  10209  pulp        4000            380        380  0.475643   30.00  14.27
+
+        logs 8000 + trim 200 + kerf 16 + waste 1993 = 10209 mm
+        value 62.09
+
+        """,
+    }
+  })
+}
+
+test "a largest diameter below the minimum is a mistake in the file" with scenarios {
+  with_tool(() => {
+    write_file(
+      "prices",
+      """
+        \{"grades": [\{"name": "saw", "min_diameter_mm": 200, "max_diameter_mm": 199,
+          "pricing": "per_cubic_meter", "offers": [\{"length_mm": 4000, "price": 80}]}]}
+        """,
+    )
+
+    expect run_command("prices stem --kerf 8 --trim 100")
+      == refusal(1, "prices: grades[0].max_diameter_mm is below its min_diameter_mm")
   })
 }
 

@@ -19,6 +19,18 @@ fn diameters_of(job: Job) -> List<Int> {
   diameters
 }
 
+// Diameters lie on straight lines, so a stretch is thickest at an end or at a measurement.
+fn thickest(job: Job, diameters: [Int], from: Int, to: Int) -> Int {
+  points = job.stem.measurements
+  var most = max(diameters[from], diameters[to])
+  for point in points[points.partition_point(point => point.at < from)..] {
+    if point.at > to { break }
+    most = max(most, point.diameter)
+  }
+
+  most
+}
+
 // The log that an offer makes at `from`, if it's legal and worth something.
 fn log_for(job: Job, diameters: [Int], from: Int, rank: Size, offer: Offer) -> Log? {
   grade = job.prices.grades[rank]
@@ -26,6 +38,7 @@ fn log_for(job: Job, diameters: [Int], from: Int, rank: Size, offer: Offer) -> L
   if to >= diameters.size { return none }
   narrow_end = min(diameters[from], diameters[to])
   if narrow_end < grade.min_diameter { return none }
+  if thickest(job, diameters, from, to) > grade.max_diameter { return none }
   for defect in job.stem.defects {
     if max(from, defect.from) >= min(to, defect.to) { continue }
     is_permitted = job.prices.grades[..rank + 1].any(better => defect.best_grade == better.name)

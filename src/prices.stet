@@ -20,19 +20,35 @@ pub type Pricing = per_log | per_cubic_meter
 // A length that the mill buys, not counting trim, and what it pays.
 pub data Offer { length: LogLength, price: Price }
 
-// `min_diameter` is for a log's narrow end, and a log of exactly that diameter qualifies.
-pub data Grade { name: Text, min_diameter: Diameter, pricing: Pricing, offers: List<Offer> }
+// `min_diameter` is for a log's narrow end, and `max_diameter` for every millimeter of it, trim
+// included. A log of exactly either diameter qualifies.
+pub data Grade {
+  name: Text,
+  min_diameter: Diameter,
+  max_diameter: Diameter = stem.max_diameter,  // No stem is thicker, so this is no limit.
+  pricing: Pricing,
+  offers: List<Offer>,
+}
 
 Offer is Json { length as "length_mm" }
-Grade is Json { min_diameter as "min_diameter_mm" }
+
+Grade is Json {
+  min_diameter as "min_diameter_mm"
+  max_diameter as "max_diameter_mm"
+}
 
 // An index is into the list that the caller gave.
-pub type PriceListProblem = repeated_name(grade: Size) | repeated_length(grade: Size, offer: Size)
+pub type PriceListProblem =
+  | repeated_name(grade: Size)
+  | max_diameter_below_min(grade: Size)
+  | repeated_length(grade: Size, offer: Size)
 
 PriceListProblem is Shown {
   fn text(self) -> Text {
     match self {
       :repeated_name(grade) => "grades[{grade}] has the same name as an earlier grade"
+      :max_diameter_below_min(grade) =>
+        "grades[{grade}].max_diameter_mm is below its min_diameter_mm"
       :repeated_length(grade, offer) => "grades[{grade}].offers[{offer}] repeats a length"
     }
   }
@@ -40,7 +56,7 @@ PriceListProblem is Shown {
 
 // A grade's position in `grades` is its rank, and rank 0 is the best. Prices have no say in that.
 pub type PriceList { pub readonly grades: List<Grade> }
-  claim is_unambiguous(@grades)
+  claim is_well_formed(@grades)
 
 spec fn has_distinct_lengths(offers: [Offer]) -> Bool {
   every j in 0..offers.size {
@@ -48,20 +64,27 @@ spec fn has_distinct_lengths(offers: [Offer]) -> Bool {
   }
 }
 
-spec fn is_unambiguous(grades: [Grade]) -> Bool {
+spec fn is_well_formed(grades: [Grade]) -> Bool {
   (every j in 0..grades.size {
     every i in 0..j { grades[i].name != grades[j].name }
-  }) and (every grade in grades { has_distinct_lengths(grade.offers) })
+  })
+    and (every grade in grades {
+      grade.min_diameter <= grade.max_diameter and has_distinct_lengths(grade.offers)
+    })
 }
 
 // List the grades from the best to the worst.
 pub fn PriceList.new(take grades: List<Grade>) -> PriceList fails PriceListProblem {
-  claim succeeds == is_unambiguous(old grades)
+  claim succeeds == is_well_formed(old grades)
   claim if succeeds { result.grades == old grades }
 
   for rank, grade in grades {
     if grades[..rank].any(earlier => earlier.name == grade.name) {
       fail PriceListProblem.repeated_name(rank)
+    }
+
+    if grade.max_diameter < grade.min_diameter {
+      fail PriceListProblem.max_diameter_below_min(rank)
     }
 
     for i, offer in grade.offers {

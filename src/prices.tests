@@ -19,6 +19,15 @@ test "a name or a grade's length may be listed only once" {
   expect PriceList.new([saw, grade_of("pulp", [1, 2, 1])]) fails :repeated_length(1, 2)
 }
 
+test "a grade's largest diameter may equal its minimum, but not be below it" {
+  exact = Grade { ..grade_of("saw", [3000]), min_diameter: 200, max_diameter: 200 }
+  expect PriceList.new([exact]).grades == [exact]
+  expect PriceList.new([
+    grade_of("pulp", []),
+    Grade { ..exact, max_diameter: 199 },
+  ]) fails :max_diameter_below_min(1)
+}
+
 test "volumes worked out by hand" {
   expect volume(1000, 1000, 4000) == 3.141593
   expect volume(400, 300, 5000) == 0.490874

@@ -22,7 +22,7 @@ type Few = Int where 0 <= it <= 3
 type Girth = Int where 0 <= it <= 9
 
 data SmallOffer { extra_length: Few, price: Few }
-data SmallGrade { min_girth: Few, pricing: Pricing, offers: [SmallOffer; 2] }
+data SmallGrade { min_girth: Few, extra_girth: Girth?, pricing: Pricing, offers: [SmallOffer; 2] }
 data SmallDefect { from: u8, extra_length: Few, rank: Few }
 
 // A stem of 3 to 12 mm, which is short enough to try every plan. Its few values make ties and exact
@@ -58,7 +58,9 @@ pub fn SmallJob.job(self) -> Job {
     var offers = grade.offers.map(o => Offer { length: 1 + o.extra_length, price: Price(o.price) })
     offers.dedup_by(offer => offer.length)
     min_diameter = grade.min_girth * 1000
-    grades.push(Grade { name: names[rank], min_diameter, pricing: grade.pricing, offers })
+    var made = Grade { name: names[rank], min_diameter, pricing: grade.pricing, offers }
+    if grade.extra_girth is some(extra) { made.max_diameter = min_diameter + extra * 500 }
+    grades.push(made)
   }
 
   Job { stem: stem_of(points, defects), prices: PriceList.new(grades), kerf: @kerf, trim: @trim }
@@ -124,7 +126,12 @@ fn real_grades(edit rng: Rng) -> List<Grade> {
       offers.push(Offer { length, price: Money.units(cents) })
     }
 
-    grades.push(Grade { name, min_diameter: rng.between(40, 80) * quality, pricing, offers })
+    var grade = Grade { name, min_diameter: rng.between(40, 80) * quality, pricing, offers }
+    if rng.chance(0.4) {
+      grade.max_diameter = grade.min_diameter + rng.between(0, 500)
+    }
+
+    grades.push(grade)
   }
 
   grades

@@ -4,7 +4,7 @@
 import ./job { Job }
 import ./logs {
   Log, all_pay, are_spaced, comes_first, is_legal, is_legal_log, is_sold_as, paid_cubic_centimeters,
-  qualifies, total_cents, wins_tie,
+  passes_through, qualifies, total_cents, wins_tie,
 }
 import ./prices { Money, max_cents, cents_for, volume }
 import ./stem { Diameter, Position }
@@ -67,15 +67,17 @@ fn survey(job: Job) -> List<Outlook> {
   diameters = List.filled_by(top + 1, at => job.stem.diameter_at(at))
   var outlooks = List.filled(top + 1, Outlook { worth: 0, choice: none })
 
-  // For each grade, how far up a log that starts at `from` can reach before a defect rules it out.
+  // For each grade, how far up a log that starts at `from` can reach before a defect, or wood
+  // that's too thick, rules it out.
   var reaches = List.filled(job.prices.grades.size, top)
   for from in reverse 0..top {
     // Everything above this millimeter is settled, and settling it needs nothing from below.
     invariant is_surveyed(job, outlooks, from) and are_reaches(job, reaches, from)
 
     spec before = reaches
+    thickest = max(diameters[from], diameters[from + 1])
     for rank, edit reach in reaches {
-      if rank < best_ranks[from] { reach = from }
+      if rank < best_ranks[from] or thickest > job.prices.grades[rank].max_diameter { reach = from }
     }
 
     proof reaches_step(job, before, reaches, from)

@@ -52,6 +52,31 @@ test "rot is cut out when the sound wood pays more" {
   expect outline(job_of(even_stem(6500, [rot]), grades)) == "pulp 0-3100, saw 3110-6210"
 }
 
+test "a swelling of one millimeter counts anywhere in a log, and exactly the largest passes" {
+  saw = Grade { ..grade_of("saw", 0, [(3000, 40)]), max_diameter: 300 }
+  grades: List<Grade> = [saw, grade_of("pulp", 0, [(3000, 5)])]
+  expect outline(job_of(even_stem(3100), grades)) == "saw 0-3100"
+
+  swollen = each(0, 1, 1500, 3000, 3050, 3099, 3100)
+  points = List.filled_by(3101, at => (Position(at), Diameter(300 + Int(at == swollen))))
+  expect outline(job_of(stem_of(points), grades)) == "pulp 0-3100"
+}
+
+test "a swelling may lie in the cut between two logs" {
+  saw = Grade { ..grade_of("saw", 0, [(3000, 40)]), max_diameter: 300 }
+  stem = stem_of([(0, 300), (3100, 300), (3105, 400), (3110, 300), (6210, 300)])
+  expect outline(job_of(stem, [saw])) == "saw 0-3100, saw 3110-6210"
+}
+
+test "wood that's too thick for one grade may go to a better one, if its defects permit" {
+  saw = Grade { ..grade_of("saw", 0, [(3000, 40)]), max_diameter: 299 }
+  grades: List<Grade> = [grade_of("veneer", 0, [(3000, 9)]), saw, grade_of("pulp", 0, [(3000, 5)])]
+  expect outline(job_of(even_stem(3100), grades)) == "veneer 0-3100"
+
+  stain = Defect { from: 0, to: 1, best_grade: "saw" }
+  expect outline(job_of(even_stem(3100, [stain]), grades)) == "pulp 0-3100"
+}
+
 test "a lower grade is used if it pays more" {
   grades: List<Grade> = [grade_of("saw", 0, [(3000, 40)]), grade_of("pulp", 0, [(3000, 41)])]
   expect outline(job_of(even_stem(3100), grades)) == "pulp 0-3100"

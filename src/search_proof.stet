@@ -100,19 +100,29 @@ spec fn are_bounded(outlooks: [Outlook]) -> Bool {
   every at, outlook in outlooks { is_bounded(outlook, outlooks.size - 1 - at) }
 }
 
-// A log from `from` is on the stem and sound for a grade just if it ends within that grade's reach.
+// None of the stretch is too defective or too thick for the grade.
+spec fn is_usable_for(job: Job, rank: Int, from: Int, to: Int) -> Bool {
+  require 0 <= rank < job.prices.grades.size, 0 <= from, to <= job.stem.length()
+
+  job.is_sound_for(rank, from, to)
+    and passes_through(job.stem, job.prices.grades[rank].max_diameter, from, to)
+}
+
+// A log from `from` is on the stem and usable for a grade just if it ends within that grade's
+// reach.
 spec fn are_reaches(job: Job, reaches: [Position], from: Int) -> Bool {
   reaches.size == job.prices.grades.size and every rank in 0..reaches.size {
-    from <= reaches[rank] <= job.stem.length() and every to in from + 1..job.stem.length() + 1 {
-      (to <= reaches[rank]) == job.is_sound_for(rank, from, to)
-    }
+    0 <= from <= reaches[rank] <= job.stem.length()
+      and every to in from + 1..job.stem.length() + 1 {
+        (to <= reaches[rank]) == is_usable_for(job, rank, from, to)
+      }
   }
 }
 
 proof fn reaches_step(job: Job, before: [Position], reaches: [Position], from: Position) {
   require are_reaches(job, before, from + 1), from < job.stem.length(), reaches.size == before.size
   require every rank in 0..reaches.size {
-    reaches[rank] == if job.is_sound_for(rank, from, from + 1) { before[rank] } else { from }
+    reaches[rank] == if is_usable_for(job, rank, from, from + 1) { before[rank] } else { from }
   }
 
   claim are_reaches(job, reaches, from)
