@@ -84,6 +84,14 @@ test "a largest diameter has a diameter's limits, and isn't null" {
   expect grade_refusal(`"max_diameter_mm": null`) == `"grades[0].max_diameter_mm": is null`
 }
 
+test "a scaling has to be one of the four" {
+  expect grade_refusal("\"scaling\": \"{each("ends", "small_end", "middle", "solid")}\"")
+    == "accepted"
+  expect grade_refusal(`"scaling": "huber"`)
+    == `"grades[0].scaling": must be ends, small_end, middle or solid`
+  expect grade_refusal(`"scaling": null`) == `"grades[0].scaling": is null`
+}
+
 // Between them, these have every kind of record, and every field that's needed.
 const whole_prices: Text = prices_with(`{"length_mm": 4000, "price": 19.99}`)
 const whole_stem: Text = stem_with(`{"from_mm": 1, "to_mm": 2, "best_grade": null}`)

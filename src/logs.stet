@@ -2,7 +2,10 @@
 // against these rules.
 import json { Json }
 import ./job { Job }
-import ./prices { CubicMeters, Grade, LogLength, Money, Offer, Price, cents_for, smalian }
+import ./prices {
+  CubicMeters, Grade, LogLength, Money, Offer, Price, Scaling, cents_for, smalian,
+  smalian_of_slices,
+}
 import ./stem { Diameter, Position, Stem }
 
 // The log is sawn at `from` and `to`. Its paid `length` begins at `from`, and the rest is trim.
@@ -48,17 +51,33 @@ pub spec fn qualifies(job: Job, rank: Int, from: Int, to: Int) -> Bool {
 }
 
 // The diameter that a log that begins at `from` is priced by. The trim has no part in it.
-pub spec fn scaled_millimeters(stem: Stem, from: Int, length: Int) -> Int {
+pub spec fn scaled_millimeters(stem: Stem, scaling: Scaling, from: Int, length: Int) -> Int {
   require 0 <= from <= from + length <= stem.length()
 
+  if scaling is :middle { return stem.diameter_at(from + length / 2) }
   min(stem.diameter_at(from), stem.diameter_at(from + length))
 }
 
-// The volume of the paid length of a log that begins at `from`. The trim has no part in it.
-pub spec fn paid_cubic_centimeters(stem: Stem, from: Int, length: Int) -> Int {
+// Adds up the squares of the two end diameters of each millimeter in a stretch.
+pub spec fn slice_squares(stem: Stem, from: Int, length: Int) -> Int {
   require 0 <= from <= from + length <= stem.length()
 
-  smalian(stem.diameter_at(from), stem.diameter_at(from + length), length)
+  if length == 0 { return 0 }
+  lower = stem.diameter_at(from + length - 1)
+  upper = stem.diameter_at(from + length)
+  slice_squares(stem, from, length - 1) + lower * lower + upper * upper
+}
+
+// The volume of the paid length of a log that begins at `from`. The trim has no part in it.
+pub spec fn paid_cubic_centimeters(stem: Stem, scaling: Scaling, from: Int, length: Int) -> Int {
+  require 0 <= from <= from + length <= stem.length()
+
+  scaled = scaled_millimeters(stem, scaling, from, length)
+  match scaling {
+    :ends => smalian(stem.diameter_at(from), stem.diameter_at(from + length), length)
+    :small_end | :middle => smalian(scaled, scaled, length)
+    :solid => smalian_of_slices(slice_squares(stem, from, length))
+  }
 }
 
 // Whether the log is this offer's, and is measured and valued as the price list says.
@@ -67,8 +86,8 @@ pub spec fn is_sold_as(job: Job, log: Log, grade: Grade, offer: Offer) -> Bool {
     and log.length == offer.length
     and log.from + offer.length + job.trim == log.to <= job.stem.length()
     and log.narrow_end == min(job.stem.diameter_at(log.from), job.stem.diameter_at(log.to))
-    and log.scaled_diameter == scaled_millimeters(job.stem, log.from, offer.length)
-    and log.volume.units == paid_cubic_centimeters(job.stem, log.from, offer.length)
+    and log.scaled_diameter == scaled_millimeters(job.stem, grade.scaling, log.from, offer.length)
+    and log.volume.units == paid_cubic_centimeters(job.stem, grade.scaling, log.from, offer.length)
     and log.price == offer.price
     and log.value.units == cents_for(grade.pricing, log.price.units, log.volume.units)
 }

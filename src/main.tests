@@ -67,6 +67,7 @@ fn price_file(prices: PriceList) -> Text {
     ("name", "\"{grade.name}\""),
     ("min_diameter_mm", "{grade.min_diameter}"),
     ("max_diameter_mm", "{grade.max_diameter}"),
+    ("scaling", "\"{grade.scaling.name}\""),
     ("pricing", if grade.pricing is :per_log { `"per_log"` } else { `"per_cubic_meter"` }),
     (
       "offers",
@@ -186,6 +187,18 @@ test "a swelling in the trim doesn't sway the choice of grade" with scenarios {
     row =
       "log          0   4100  post        4000            350        350  0.384845  40.00  40.00"
     expect run_command("prices stem --kerf 8 --trim 100") == one_log_table(row, "40.00")
+  })
+}
+
+// Its butt flares, so the four scalings disagree.
+fn flared_stem() -> Stem { stem_of([(0, 500), (500, 400), (4000, 330), (4100, 328)]) }
+
+test "a solid volume is the wood that's really there" with scenarios {
+  with_tool(() => {
+    write_job([Grade { ..by_volume("pulp", 70, 40), scaling: :solid }], flared_stem())
+    row =
+      "log          0   4100  pulp        4000            328        330  0.446069  40.00  17.84"
+    expect run_command("prices stem --kerf 8 --trim 100") == one_log_table(row, "17.84")
   })
 }
 

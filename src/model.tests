@@ -19,6 +19,13 @@ fn diameters_of(job: Job) -> List<Int> {
   diameters
 }
 
+// For each position, the sum of the squares of the diameters below it.
+fn running_squares(diameters: [Int]) -> List<Int> {
+  var totals: List<Int> = [0]
+  for at, diameter in diameters { totals.push(totals[at] + diameter * diameter) }
+  totals
+}
+
 // Diameters lie on straight lines, so a stretch is thickest at an end or at a measurement.
 fn thickest(job: Job, diameters: [Int], from: Int, to: Int) -> Int {
   points = job.stem.measurements
@@ -32,7 +39,7 @@ fn thickest(job: Job, diameters: [Int], from: Int, to: Int) -> Int {
 }
 
 // The log that an offer makes at `from`, if it's legal and worth something.
-fn log_for(job: Job, diameters: [Int], from: Int, rank: Size, offer: Offer) -> Log? {
+fn log_for(job: Job, diameters: [Int], totals: [Int], from: Int, rank: Size, offer: Offer) -> Log? {
   grade = job.prices.grades[rank]
   to = from + offer.length + job.trim
   if to >= diameters.size { return none }
@@ -47,8 +54,19 @@ fn log_for(job: Job, diameters: [Int], from: Int, rank: Size, offer: Offer) -> L
 
   // The paid length begins at the butt end, and all of the trim is above it.
   (lower, upper) = (diameters[from], diameters[from + offer.length])
-  scaled_diameter = min(lower, upper)
-  exact = 355.0 / 113.0 / 8.0 * F64((lower * lower + upper * upper) * offer.length) / 1000.0
+  halfway = diameters[(from + from + offer.length) / 2]
+  scaled_diameter = if grade.scaling is :middle { halfway } else { min(lower, upper) }
+
+  // Twice the mean square of the diameter, times the length.
+  squares = match grade.scaling {
+    :ends => (lower * lower + upper * upper) * offer.length
+    :small_end | :middle => 2 * scaled_diameter * scaled_diameter * offer.length
+
+    // Each diameter between the ends belongs to two millimeters.
+    :solid => lower * lower + 2 * (totals[from + offer.length] - totals[from + 1]) + upper * upper
+  }
+
+  exact = 355.0 / 113.0 / 8.0 * F64(squares) / 1000.0
   cubic_centimeters = (exact + 0.0000001).round().to_int() else panic("the stem is small")
   volume = CubicMeters.units(cubic_centimeters)
   price = offer.price
@@ -74,11 +92,12 @@ fn log_for(job: Job, diameters: [Int], from: Int, rank: Size, offer: Offer) -> L
 // Every log that could be cut, in the order that ties are broken.
 pub fn paying_logs(job: Job) -> List<Log> {
   diameters = diameters_of(job)
+  totals = running_squares(diameters)
   var found = List<Log>()
   for from in 0..diameters.size {
     for rank, grade in job.prices.grades {
       for offer in grade.offers {
-        found.push(log_for(job, diameters, from, rank, offer) else continue)
+        found.push(log_for(job, diameters, totals, from, rank, offer) else continue)
       }
     }
   }

@@ -13,9 +13,17 @@ pub type LogLength = Int where 1 <= it <= max_length
 // The highest price, and the most that a millimeter of the thickest stem holds. No millimeter can
 // bring more than `max_cents`, however it's priced.
 pub const max_cents = 1_000_000_000_000
-const max_cubic_centimeters_per_mm = 314_160
+pub const max_cubic_centimeters_per_mm = 314_160
 
 pub type Pricing = per_log | per_cubic_meter
+
+// How a mill measures a log's paid length. Its scaled diameter is the thinner end's, except by
+// `middle`.
+pub type Scaling =
+  | ends       // by the mean area of its two ends
+  | small_end  // as a cylinder of its thinner end
+  | middle     // as a cylinder of the diameter halfway along
+  | solid      // by adding up each millimeter
 
 // A length that the mill buys, not counting trim, and what it pays.
 pub data Offer { length: LogLength, price: Price }
@@ -26,6 +34,7 @@ pub data Grade {
   name: Text,
   min_diameter: Diameter,
   max_diameter: Diameter = stem.max_diameter,  // No stem is thicker, so this is no limit.
+  scaling: Scaling = :ends,
   pricing: Pricing,
   offers: List<Offer>,
 }
@@ -116,7 +125,22 @@ pub fn volume(lower: Diameter, upper: Diameter, length: LogLength) -> CubicMeter
   claim result.units == smalian(lower, upper, length)
   claim 0 <= result.units <= length * max_cubic_centimeters_per_mm
 
-  CubicMeters.units(((lower * lower + upper * upper) * length * 355 + 452_000) / 904_000)
+  volume_of_slices((lower * lower + upper * upper) * length)
+}
+
+// The sum of Smalian's formula over slices of one millimeter, rounded once. `squares` adds up the
+// squares of each slice's two diameters.
+pub spec fn smalian_of_slices(squares: Int) -> Int {
+  opaque
+  divisor = 113 * 8 * 1000
+  (355 * squares + divisor / 2) / divisor
+}
+
+pub fn volume_of_slices(squares: Int) -> CubicMeters {
+  proved require 0 <= squares <= max_length * 2 * stem.max_diameter * stem.max_diameter
+  claim result.units == smalian_of_slices(squares)
+
+  CubicMeters.units((squares * 355 + 452_000) / 904_000)
 }
 
 // What a log brings, to the nearest cent, with half a cent rounded up.

@@ -1,7 +1,7 @@
 // Jobs for the tests of several modules.
 import random { Rng }
 import ./job { Job }
-import ./prices { Grade, LogLength, Money, Offer, Price, PriceList, Pricing }
+import ./prices { Grade, LogLength, Money, Offer, Price, PriceList, Pricing, Scaling }
 import ./stem { Defect, Diameter, Measurement, Position, Stem }
 
 pub fn stem_of(points: [(Position, Diameter)], take defects: List<Defect> = []) -> Stem {
@@ -22,7 +22,15 @@ type Few = Int where 0 <= it <= 3
 type Girth = Int where 0 <= it <= 9
 
 data SmallOffer { extra_length: Few, price: Few }
-data SmallGrade { min_girth: Few, extra_girth: Girth?, pricing: Pricing, offers: [SmallOffer; 2] }
+
+data SmallGrade {
+  min_girth: Few,
+  extra_girth: Girth?,
+  scaling: Scaling,
+  pricing: Pricing,
+  offers: [SmallOffer; 2],
+}
+
 data SmallDefect { from: u8, extra_length: Few, rank: Few }
 
 // A stem of 3 to 12 mm, which is short enough to try every plan. Its few values make ties and exact
@@ -58,7 +66,14 @@ pub fn SmallJob.job(self) -> Job {
     var offers = grade.offers.map(o => Offer { length: 1 + o.extra_length, price: Price(o.price) })
     offers.dedup_by(offer => offer.length)
     min_diameter = grade.min_girth * 1000
-    var made = Grade { name: names[rank], min_diameter, pricing: grade.pricing, offers }
+    var made = Grade {
+      name: names[rank],
+      min_diameter,
+      scaling: grade.scaling,
+      pricing: grade.pricing,
+      offers,
+    }
+
     if grade.extra_girth is some(extra) { made.max_diameter = min_diameter + extra * 500 }
     grades.push(made)
   }
@@ -127,6 +142,7 @@ fn real_grades(edit rng: Rng) -> List<Grade> {
     }
 
     var grade = Grade { name, min_diameter: rng.between(40, 80) * quality, pricing, offers }
+    grade.scaling = Scaling.all[rng.below(Scaling.all.size)]
     if rng.chance(0.4) {
       grade.max_diameter = grade.min_diameter + rng.between(0, 500)
     }

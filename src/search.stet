@@ -6,8 +6,9 @@ import ./logs {
   Log, all_pay, are_spaced, comes_first, is_legal, is_legal_log, is_sold_as, paid_cubic_centimeters,
   passes_through, qualifies, total_cents, wins_tie,
 }
-import ./prices { Money, max_cents, cents_for, volume }
-import ./stem { Diameter, Position }
+import ./prices { Money, max_cents, cents_for }
+import ./profile { Profile }
+import ./stem { Position }
 
 part search_proof
 
@@ -38,14 +39,15 @@ pub fn best_logs(job: Job) -> List<Log> {
     }
   }
 
-  outlooks = survey(job)
+  profile = Profile.new(job.stem)
+  outlooks = survey(job, profile)
   prove every rival: List<Log> {
     if is_legal(job, rival) { total_cents(rival) <= outlooks[0].worth.units }
   } by {
     none_is_worth_more(job, outlooks, rival, 0)
   }
 
-  logs = follow(job, outlooks)
+  logs = follow(job, profile, outlooks)
   prove every rival: List<Log> {
     if is_legal(job, rival) and all_pay(rival) and total_cents(rival) == total_cents(logs) {
       wins_tie(job, logs, rival)
@@ -58,13 +60,13 @@ pub fn best_logs(job: Job) -> List<Log> {
 }
 
 // Returns the outlook from each position, including the top.
-fn survey(job: Job) -> List<Outlook> {
+fn survey(job: Job, profile: Profile) -> List<Outlook> {
+  proved require profile.is_of(job.stem)
   claim succeeds == job.knows_every_grade()
   claim if succeeds { is_surveyed(job, result, 0) and are_bounded(result) }
 
   best_ranks = job.best_ranks()
   top = job.stem.length()
-  diameters = List.filled_by(top + 1, at => job.stem.diameter_at(at))
   var outlooks = List.filled(top + 1, Outlook { worth: 0, choice: none })
 
   // For each grade, how far up a log that starts at `from` can reach before a defect, or wood
@@ -75,13 +77,13 @@ fn survey(job: Job) -> List<Outlook> {
     invariant is_surveyed(job, outlooks, from) and are_reaches(job, reaches, from)
 
     spec before = reaches
-    thickest = max(diameters[from], diameters[from + 1])
+    thickest = max(profile.diameters[from], profile.diameters[from + 1])
     for rank, edit reach in reaches {
       if rank < best_ranks[from] or thickest > job.prices.grades[rank].max_diameter { reach = from }
     }
 
     proof reaches_step(job, before, reaches, from)
-    outlook = outlook_from(job, from, diameters, reaches, outlooks)
+    outlook = outlook_from(job, profile, from, reaches, outlooks)
     proof survey_step(job, outlooks, from, outlook)
     outlooks[from] = outlook
   }
@@ -91,21 +93,20 @@ fn survey(job: Job) -> List<Outlook> {
 
 fn outlook_from(
   job: Job,
+  profile: Profile,
   from: Position,
-  diameters: [Diameter],
   reaches: [Position],
   outlooks: [Outlook],
 ) -> Outlook {
   proved require from < job.stem.length() and outlooks.size == job.stem.length() + 1
-  proved require diameters.size == outlooks.size
-  proved require every at in 0..diameters.size { diameters[at] == job.stem.diameter_at(at) }
+  proved require profile.is_of(job.stem)
   proved require are_reaches(job, reaches, from) and are_bounded(outlooks)
   claim is_bounded(result, job.stem.length() - from)
   claim is_best(job, outlooks, from, result)
 
   var best = Outlook { worth: outlooks[from + 1].worth, choice: none }
   for rank, grade in job.prices.grades {
-    if diameters[from] < grade.min_diameter { continue }
+    if profile.diameters[from] < grade.min_diameter { continue }
     for index, offer in grade.offers {
       invariant is_attained(job, outlooks, from, best)
       invariant every r in 0..rank {
@@ -116,8 +117,8 @@ fn outlook_from(
       invariant if best.choice is some(choice) { (choice.rank, choice.offer) < (rank, index) }
 
       to = from + offer.length + job.trim
-      if to > reaches[rank] or diameters[to] < grade.min_diameter { continue }
-      paid_volume = volume(diameters[from], diameters[from + offer.length], offer.length)
+      if to > reaches[rank] or profile.diameters[to] < grade.min_diameter { continue }
+      paid_volume = profile.volume(grade.scaling, from, offer.length)
       value = grade.pricing.value(offer.price, paid_volume)
       worth = value + outlooks[after_cut(job, to)].worth
 
@@ -136,8 +137,8 @@ fn outlook_from(
 fn after_cut(job: Job, to: Position) -> Position { min(to + job.kerf, job.stem.length()) }
 
 // Goes up from the butt, and cuts each log that the outlooks chose.
-fn follow(job: Job, outlooks: [Outlook]) -> List<Log> {
-  proved require is_surveyed(job, outlooks, 0)
+fn follow(job: Job, profile: Profile, outlooks: [Outlook]) -> List<Log> {
+  proved require profile.is_of(job.stem) and is_surveyed(job, outlooks, 0)
   claim is_legal(job, result) and all_pay(result) and are_followed(job, outlooks, result, 0)
   claim total_cents(result) == outlooks[0].worth.units
 
@@ -150,7 +151,7 @@ fn follow(job: Job, outlooks: [Outlook]) -> List<Log> {
 
     if outlooks[at].choice is some(choice) {
       proof chosen_log_pays(job, outlooks, at, choice)
-      log = log_at(job, at, choice)
+      log = log_at(job, profile, at, choice)
       at = after_cut(job, log.to)
       logs.push(log)
     } else {
@@ -161,8 +162,8 @@ fn follow(job: Job, outlooks: [Outlook]) -> List<Log> {
   logs
 }
 
-fn log_at(job: Job, from: Position, choice: Choice) -> Log {
-  proved require can_cut(job, from, choice.rank, choice.offer)
+fn log_at(job: Job, profile: Profile, from: Position, choice: Choice) -> Log {
+  proved require profile.is_of(job.stem) and can_cut(job, from, choice.rank, choice.offer)
   claim is_legal_log(job, result) and result.value >= 0
   claim result.from == from and result.to == end_of(job, from, choice.rank, choice.offer)
   claim result.value.units == log_cents(job, from, choice.rank, choice.offer)
@@ -171,16 +172,14 @@ fn log_at(job: Job, from: Position, choice: Choice) -> Log {
   grade = job.prices.grades[choice.rank]
   offer = grade.offers[choice.offer]
   to = from + offer.length + job.trim
-  lower = job.stem.diameter_at(from)
-  upper = job.stem.diameter_at(from + offer.length)
-  paid_volume = volume(lower, upper, offer.length)
+  paid_volume = profile.volume(grade.scaling, from, offer.length)
   Log {
     from,
     to,
     grade: grade.name,
     length: offer.length,
-    narrow_end: min(lower, job.stem.diameter_at(to)),
-    scaled_diameter: min(lower, upper),
+    narrow_end: min(profile.diameters[from], profile.diameters[to]),
+    scaled_diameter: profile.scaled_diameter(grade.scaling, from, offer.length),
     volume: paid_volume,
     price: offer.price,
     value: grade.pricing.value(offer.price, paid_volume),

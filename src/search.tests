@@ -1,7 +1,7 @@
 import ./model
 import ./prices { Grade, PriceList }
 import ./samples { SmallJob, grade_of, real_job, stem_of }
-import ./stem { Defect, Stem }
+import ./stem { Defect, Diameter, Stem }
 
 fn job_of(take stem: Stem, take grades: List<Grade>) -> Job {
   Job { stem, prices: PriceList.new(grades), kerf: 10, trim: 100 }
