@@ -26,6 +26,7 @@ pub type Diameter = stem.Diameter
 pub type PriceList = prices.PriceList
 pub type Grade = prices.Grade
 pub type Offer = prices.Offer
+pub type DiameterClass = prices.DiameterClass
 pub type Scaling = prices.Scaling
 pub type Pricing = prices.Pricing
 pub type PriceListProblem = prices.PriceListProblem

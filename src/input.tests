@@ -92,7 +92,31 @@ test "a scaling has to be one of the four" {
   expect grade_refusal(`"scaling": null`) == `"grades[0].scaling": is null`
 }
 
-// Between them, these have every kind of record, and every field that's needed.
+fn class_refusal(classes: Str) -> Text {
+  price_refusal(`{"length_mm": 1, "price": 1, "classes": ` + classes + "}")
+}
+
+test "a class needs a diameter and a price, within their limits, and nothing else" {
+  expect class_refusal("[]") == "accepted"
+  expect class_refusal(`[{"min_diameter_mm": 20000, "price": 10000000000}]`) == "accepted"
+  (classes, problem) = each(
+    ("null", `": is null`),
+    (`[{"price": 1}]`, `[0].min_diameter_mm": is needed`),
+    (`[{"min_diameter_mm": 1}]`, `[0].price": is needed`),
+    (`[{"min_diameter_mm": 20001, "price": 1}]`, `[0].min_diameter_mm": must be 0 to 20000`),
+    (`[{"min_diameter_mm": 1, "price": -1}]`, `[0].price": must be 0 to 10000000000`),
+    (
+      `[{"min_diameter_mm": 1, "price": 1.005}]`,
+      `[0].price": must have at most 2 digits after the point`,
+    ),
+  )
+
+  expect class_refusal(classes) == `"grades[0].offers[0].classes` + problem
+  expect class_refusal(`[{"min_diameter_mm": 1, "price": 1, "remark": 1}]`)
+    .contains("isn't allowed here")
+}
+
+// Between them, these have every kind of record but a class, and every field that's needed.
 const whole_prices: Text = prices_with(`{"length_mm": 4000, "price": 19.99}`)
 const whole_stem: Text = stem_with(`{"from_mm": 1, "to_mm": 2, "best_grade": null}`)
 

@@ -3,7 +3,7 @@
 import json { Json }
 import ./job { Job }
 import ./prices {
-  CubicMeters, Grade, LogLength, Money, Offer, Price, Scaling, cents_for, smalian,
+  CubicMeters, Grade, LogLength, Money, Offer, Price, Scaling, cents_for, class_price, smalian,
   smalian_of_slices,
 }
 import ./stem { Diameter, Position, Stem }
@@ -88,7 +88,7 @@ pub spec fn is_sold_as(job: Job, log: Log, grade: Grade, offer: Offer) -> Bool {
     and log.narrow_end == min(job.stem.diameter_at(log.from), job.stem.diameter_at(log.to))
     and log.scaled_diameter == scaled_millimeters(job.stem, grade.scaling, log.from, offer.length)
     and log.volume.units == paid_cubic_centimeters(job.stem, grade.scaling, log.from, offer.length)
-    and log.price == offer.price
+    and log.price == class_price(offer, log.scaled_diameter)
     and log.value.units == cents_for(grade.pricing, log.price.units, log.volume.units)
 }
 

@@ -1,7 +1,7 @@
 // These tests run the real main on a simulated machine.
 import server/scenarios { CommandResult, run_command, start_command, write_file }
 import /bucking { Diameter, Grade, Offer, Price, PriceList, Stem }
-import ./samples { SmallJob, array, grade_of, object, real_job, stem_of, with_places }
+import ./samples { SmallJob, array, grade_of, object, offer_of, real_job, stem_of, with_places }
 
 const example_prices: [u8] = embed "../examples/prices.json"
 const example_stem: [u8] = embed "../examples/stem.json"
@@ -74,6 +74,13 @@ fn price_file(prices: PriceList) -> Text {
       array(grade.offers.map(offer => object([
         ("length_mm", "{offer.length}"),
         ("price", with_places(offer.price.units, 2)),
+        (
+          "classes",
+          array(offer.classes.map(class => object([
+            ("min_diameter_mm", "{class.min_diameter}"),
+            ("price", with_places(class.price.units, 2)),
+          ]))),
+        ),
       ]))),
     ),
   ]))
@@ -199,6 +206,72 @@ test "a solid volume is the wood that's really there" with scenarios {
     row =
       "log          0   4100  pulp        4000            328        330  0.446069  40.00  17.84"
     expect run_command("prices stem --kerf 8 --trim 100") == one_log_table(row, "17.84")
+  })
+}
+
+fn by_small_end(min_diameter: Diameter, take offers: List<Offer>) -> Grade {
+  Grade { name: "saw", min_diameter, scaling: :small_end, pricing: :per_cubic_meter, offers }
+}
+
+test "a class goes by the small end of the paid length, and not of the trim" with scenarios {
+  offer = offer_of(4000, 80, [(300, 90), (330, 100), (331, 110)])
+  with_tool(() => {
+    write_job([by_small_end(200, [offer])], flared_stem())
+    row =
+      "log          0   4100  saw         4000            328        330  0.342119  100.00  34.21"
+    expect run_command("prices stem --kerf 8 --trim 100")
+      == one_log_table(row, "34.21", price_width: 6)
+  })
+}
+
+test "a log that's priced by the log is classed by its grade's scaling too" with scenarios {
+  offers: List<Offer> = [offer_of(4001, 20, [(300, 30), (400, 45), (401, 60)])]
+  pole = Grade { name: "pole", min_diameter: 200, scaling: :middle, pricing: :per_log, offers }
+  with_tool(() => {
+    write_job([pole], stem_of([(0, 500), (2000, 400), (2001, 420), (4101, 250)]))
+    expected = [
+      `{"logs":[{"from_mm":0,"to_mm":4101,"grade":"pole","length_mm":4001,"narrow_end_mm":250,`,
+      `"scaled_mm":400,"volume_m3":0.502781,"price":45.00,"value":45.00}],"cuts":[],"waste":[],`,
+      `"lengths_mm":{"logs":4001,"trim":100,"kerf":0,"waste":0},"value":45.00}`,
+    ]
+    expect run_command("prices stem --kerf 8 --trim 100 --json")
+      == CommandResult { stdout: "{expected.join("")}\n" }
+  })
+}
+
+test "the shorter log is cut first if it then reaches a better class" with scenarios {
+  saw = by_small_end(150, [offer_of(3000, 80, [(300, 120)]), offer_of(5000, 85, [(300, 125)])])
+  with_tool(() => {
+    write_job([saw], stem_of([(0, 330), (8208, 248)]))
+    expect run_command("prices stem --kerf 8 --trim 100") == CommandResult {
+      stdout: """
+        piece  from mm  to mm  grade  length mm  narrow end mm  scaled mm        m3   price  value
+        log          0   3100  saw         3000            299        300  0.212058  120.00  25.45
+        cut       3100   3108
+        log       3108   8208  saw         5000            248        248  0.241526   85.00  20.53
+
+        logs 8000 + trim 200 + kerf 8 + waste 0 = 8208 mm
+        value 45.98
+
+        """,
+    }
+  })
+}
+
+test "classes that don't rise are a mistake in the file" with scenarios {
+  with_tool(() => {
+    write_file(
+      "prices",
+      """
+        \{"grades": [\{"name": "saw", "min_diameter_mm": 200, "pricing": "per_cubic_meter",
+          "offers": [\{"length_mm": 4000, "price": 80, "classes": [
+            \{"min_diameter_mm": 300, "price": 90}, \{"min_diameter_mm": 300, "price": 100}]}]}]}
+        """,
+    )
+
+    problem = "classes[1] needs a larger min_diameter_mm than the one before it"
+    expect run_command("prices stem --kerf 8 --trim 100")
+      == refusal(1, "prices: grades[0].offers[0].{problem}")
   })
 }
 

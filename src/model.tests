@@ -69,7 +69,11 @@ fn log_for(job: Job, diameters: [Int], totals: [Int], from: Int, rank: Size, off
   exact = 355.0 / 113.0 / 8.0 * F64(squares) / 1000.0
   cubic_centimeters = (exact + 0.0000001).round().to_int() else panic("the stem is small")
   volume = CubicMeters.units(cubic_centimeters)
-  price = offer.price
+  var price = offer.price
+  for class in offer.classes {
+    if scaled_diameter >= class.min_diameter { price = class.price }
+  }
+
   value = match grade.pricing {
     :per_log => price
     :per_cubic_meter => Money.units(price.units).mul(volume, :half_up) else panic("it's cheap")

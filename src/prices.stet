@@ -25,8 +25,12 @@ pub type Scaling =
   | middle     // as a cylinder of the diameter halfway along
   | solid      // by adding up each millimeter
 
-// A length that the mill buys, not counting trim, and what it pays.
-pub data Offer { length: LogLength, price: Price }
+// The price of a log whose scaled diameter is `min_diameter` or more, up to the next class.
+pub data DiameterClass { min_diameter: Diameter, price: Price }
+
+// A length that the mill buys, not counting trim, and what it pays. The classes go from the
+// thinnest to the thickest, and `price` is for a log that reaches none of them.
+pub data Offer { length: LogLength, price: Price, classes: List<DiameterClass> = [] }
 
 // `min_diameter` is for a log's narrow end, and `max_diameter` for every millimeter of it, trim
 // included. A log of exactly either diameter qualifies.
@@ -39,6 +43,7 @@ pub data Grade {
   offers: List<Offer>,
 }
 
+DiameterClass is Json { min_diameter as "min_diameter_mm" }
 Offer is Json { length as "length_mm" }
 
 Grade is Json {
@@ -51,6 +56,7 @@ pub type PriceListProblem =
   | repeated_name(grade: Size)
   | max_diameter_below_min(grade: Size)
   | repeated_length(grade: Size, offer: Size)
+  | class_out_of_order(grade: Size, offer: Size, class: Size)
 
 PriceListProblem is Shown {
   fn text(self) -> Text {
@@ -59,6 +65,7 @@ PriceListProblem is Shown {
       :max_diameter_below_min(grade) =>
         "grades[{grade}].max_diameter_mm is below its min_diameter_mm"
       :repeated_length(grade, offer) => "grades[{grade}].offers[{offer}] repeats a length"
+      :class_out_of_order(grade, offer, class) => "grades[{grade}].offers[{offer}].classes[{class}] needs a larger min_diameter_mm than the one before it"
     }
   }
 }
@@ -73,12 +80,20 @@ spec fn has_distinct_lengths(offers: [Offer]) -> Bool {
   }
 }
 
+pub spec fn are_rising(classes: [DiameterClass]) -> Bool {
+  every j in 0..classes.size {
+    every i in 0..j { classes[i].min_diameter < classes[j].min_diameter }
+  }
+}
+
 spec fn is_well_formed(grades: [Grade]) -> Bool {
   (every j in 0..grades.size {
     every i in 0..j { grades[i].name != grades[j].name }
   })
     and (every grade in grades {
-      grade.min_diameter <= grade.max_diameter and has_distinct_lengths(grade.offers)
+      grade.min_diameter <= grade.max_diameter
+        and has_distinct_lengths(grade.offers)
+        and every offer in grade.offers { are_rising(offer.classes) }
     })
 }
 
@@ -99,6 +114,12 @@ pub fn PriceList.new(take grades: List<Grade>) -> PriceList fails PriceListProbl
     for i, offer in grade.offers {
       if grade.offers[..i].any(earlier => earlier.length == offer.length) {
         fail PriceListProblem.repeated_length(rank, i)
+      }
+
+      for class in 1..offer.classes.size {
+        if offer.classes[class].min_diameter <= offer.classes[class - 1].min_diameter {
+          fail PriceListProblem.class_out_of_order(rank, i, class)
+        }
       }
     }
   }
@@ -141,6 +162,22 @@ pub fn volume_of_slices(squares: Int) -> CubicMeters {
   claim result.units == smalian_of_slices(squares)
 
   CubicMeters.units((squares * 355 + 452_000) / 904_000)
+}
+
+// The price of the last class that the scaled diameter reaches, or else the offer's own.
+pub spec fn class_price(offer: Offer, scaled: Int) -> Price {
+  match offer.classes.find_last_where(class => class.min_diameter <= scaled) {
+    some(last) => offer.classes[last].price
+    none => offer.price
+  }
+}
+
+internal fn Offer.price_for(self, scaled: Diameter) -> Price {
+  proved require are_rising(@classes)
+  claim result == class_price(self, scaled)
+
+  reached = @classes.partition_point(class => class.min_diameter <= scaled)
+  if reached == 0 { @price } else { @classes[reached - 1].price }
 }
 
 // What a log brings, to the nearest cent, with half a cent rounded up.

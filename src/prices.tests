@@ -1,4 +1,5 @@
 import math { pi }
+import ./samples { offer_of }
 import ./stem { max_diameter }
 
 fn grade_of(name: Str, lengths: [LogLength]) -> Grade {
@@ -26,6 +27,23 @@ test "a grade's largest diameter may equal its minimum, but not be below it" {
     grade_of("pulp", []),
     Grade { ..exact, max_diameter: 199 },
   ]) fails :max_diameter_below_min(1)
+}
+
+test "classes have to rise strictly" {
+  offers: List<Offer> = [
+    offer_of(3000, 80, [(0, 90), (1, 90)]),
+    offer_of(4000, 80, [(240, 90), (300, 100), (each(300, 299, 0), 110)]),
+  ]
+
+  expect PriceList.new([Grade { ..grade_of("saw", []), offers }]) fails :class_out_of_order(0, 1, 2)
+}
+
+test "a log gets the price of the last class that it reaches, even if that's lower" {
+  offer = offer_of(4000, 88, [(240, 100), (300, 112), (301, 50), (600, 0)])
+  expect [0, 239, 240, 299, 300, 301, 599, 600, 20_000].map(scaled => offer.price_for(scaled))
+    == [88, 88, 100, 100, 112, 50, 50, 0, 0]
+  expect offer_of(4000, 88, []).price_for(300) == 88
+  expect offer_of(4000, 88, [(0, 7)]).price_for(0) == 7
 }
 
 test "volumes worked out by hand" {

@@ -1,7 +1,9 @@
 // Jobs for the tests of several modules.
 import random { Rng }
 import ./job { Job }
-import ./prices { Grade, LogLength, Money, Offer, Price, PriceList, Pricing, Scaling }
+import ./prices {
+  DiameterClass, Grade, LogLength, Money, Offer, Price, PriceList, Pricing, Scaling,
+}
 import ./stem { Defect, Diameter, Measurement, Position, Stem }
 
 pub fn stem_of(points: [(Position, Diameter)], take defects: List<Defect> = []) -> Stem {
@@ -18,10 +20,19 @@ pub fn grade_of(name: Str, min_diameter: Diameter, offers: [(LogLength, Price)])
   }
 }
 
+pub fn offer_of(length: LogLength, price: Price, classes: [(Diameter, Price)]) -> Offer {
+  Offer {
+    length,
+    price,
+    classes: classes.map(((min_diameter, paid)) => DiameterClass { min_diameter, price: paid }),
+  }
+}
+
 type Few = Int where 0 <= it <= 3
 type Girth = Int where 0 <= it <= 9
 
-data SmallOffer { extra_length: Few, price: Few }
+// Each class is some girth above the one before, and has a price.
+data SmallOffer { extra_length: Few, price: Few, classes: [(Few, Few)?; 3] }
 
 data SmallGrade {
   min_girth: Few,
@@ -46,6 +57,17 @@ pub data SmallJob {
 
 const names: List<Text> = ["a", "b", "c"]
 
+fn SmallOffer.offer(self) -> Offer {
+  var classes = List<(Diameter, Price)>(), girth = -1
+  for drawn in @classes {
+    (extra_girth, price) = drawn else continue
+    girth += 1 + extra_girth
+    classes.push((girth * 500, Price(price)))
+  }
+
+  offer_of(1 + @extra_length, Price(@price), classes)
+}
+
 pub fn SmallJob.job(self) -> Job {
   var points: List<(Position, Diameter)> = [(0, @butt_girth * 500)], top: Position = 0
   for (extra_length, girth) in @sections {
@@ -63,7 +85,7 @@ pub fn SmallJob.job(self) -> Job {
 
   var grades = List<Grade>()
   for rank, grade in @grades {
-    var offers = grade.offers.map(o => Offer { length: 1 + o.extra_length, price: Price(o.price) })
+    var offers = grade.offers.map(drawn => drawn.offer())
     offers.dedup_by(offer => offer.length)
     min_diameter = grade.min_girth * 1000
     var made = Grade {
@@ -138,7 +160,7 @@ fn real_grades(edit rng: Rng) -> List<Grade> {
       length = if rng.chance(0.7) { rng.between(8, 20) * 300 } else { rng.between(2000, 6100) }
       cents = usual_cents + if rng.chance(0.5) { 0 } else { rng.between(1, 999) }
       if offers.any(offer => offer.length == length) { continue }
-      offers.push(Offer { length, price: Money.units(cents) })
+      offers.push(offer_of(length, Money.units(cents), real_classes(edit rng, cents)))
     }
 
     var grade = Grade { name, min_diameter: rng.between(40, 80) * quality, pricing, offers }
@@ -151,6 +173,19 @@ fn real_grades(edit rng: Rng) -> List<Grade> {
   }
 
   grades
+}
+
+// Half of the offers have none. A thicker class may pay more, less or nothing.
+fn real_classes(edit rng: Rng, usual_cents: Int) -> List<(Diameter, Price)> {
+  var classes = List<(Diameter, Price)>(), min_diameter = 0
+  if rng.chance(0.5) { return classes }
+  for _ in 0..rng.between(1, 8) {
+    min_diameter += rng.between(1, 200)
+    cents = if rng.chance(0.1) { 0 } else { rng.between(usual_cents / 2, usual_cents * 2) }
+    classes.push((min_diameter, Money.units(cents)))
+  }
+
+  classes
 }
 
 // These write numbers and JSON by hand, for tests that mustn't rely on the program's own writers.

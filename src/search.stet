@@ -4,9 +4,9 @@
 import ./job { Job }
 import ./logs {
   Log, all_pay, are_spaced, comes_first, is_legal, is_legal_log, is_sold_as, paid_cubic_centimeters,
-  passes_through, qualifies, total_cents, wins_tie,
+  passes_through, qualifies, scaled_millimeters, total_cents, wins_tie,
 }
-import ./prices { Money, max_cents, cents_for }
+import ./prices { Money, max_cents, cents_for, class_price }
 import ./profile { Profile }
 import ./stem { Position }
 
@@ -118,8 +118,8 @@ fn outlook_from(
 
       to = from + offer.length + job.trim
       if to > reaches[rank] or profile.diameters[to] < grade.min_diameter { continue }
-      paid_volume = profile.volume(grade.scaling, from, offer.length)
-      value = grade.pricing.value(offer.price, paid_volume)
+      price = offer.price_for(profile.scaled_diameter(grade.scaling, from, offer.length))
+      value = grade.pricing.value(price, profile.volume(grade.scaling, from, offer.length))
       worth = value + outlooks[after_cut(job, to)].worth
 
       // Cutting here wins a tie with cutting further up, unless the log would bring nothing.
@@ -172,6 +172,8 @@ fn log_at(job: Job, profile: Profile, from: Position, choice: Choice) -> Log {
   grade = job.prices.grades[choice.rank]
   offer = grade.offers[choice.offer]
   to = from + offer.length + job.trim
+  scaled_diameter = profile.scaled_diameter(grade.scaling, from, offer.length)
+  price = offer.price_for(scaled_diameter)
   paid_volume = profile.volume(grade.scaling, from, offer.length)
   Log {
     from,
@@ -179,9 +181,9 @@ fn log_at(job: Job, profile: Profile, from: Position, choice: Choice) -> Log {
     grade: grade.name,
     length: offer.length,
     narrow_end: min(profile.diameters[from], profile.diameters[to]),
-    scaled_diameter: profile.scaled_diameter(grade.scaling, from, offer.length),
+    scaled_diameter,
     volume: paid_volume,
-    price: offer.price,
-    value: grade.pricing.value(offer.price, paid_volume),
+    price,
+    value: grade.pricing.value(price, paid_volume),
   }
 }

@@ -1,6 +1,6 @@
 import ./model
 import ./prices { Grade, PriceList }
-import ./samples { SmallJob, grade_of, real_job, stem_of }
+import ./samples { SmallJob, grade_of, offer_of, real_job, stem_of }
 import ./stem { Defect, Diameter, Stem }
 
 fn job_of(take stem: Stem, take grades: List<Grade>) -> Job {
@@ -75,6 +75,19 @@ test "wood that's too thick for one grade may go to a better one, if its defects
 
   stain = Defect { from: 0, to: 1, best_grade: "saw" }
   expect outline(job_of(even_stem(3100, [stain]), grades)) == "pulp 0-3100"
+}
+
+test "a log is moved up the stem, out of a thick class that pays less or nothing" {
+  saw = Grade { ..grade_of("saw", 0, []), offers: [offer_of(3000, 40, [(300, each(39, 0))])] }
+  expect outline(job_of(stem_of([(0, 400), (4000, 300), (5000, 200)]), [saw])) == "saw 1001-4101"
+}
+
+test "a class doesn't let in a log that's too thin for its grade, or keep one out" {
+  saw = Grade { ..grade_of("saw", 301, []), offers: [offer_of(3000, 40, [(100, 50)])] }
+  expect outline(job_of(even_stem(3100), [saw])) == ""
+
+  pulp = Grade { ..grade_of("pulp", 0, []), offers: [offer_of(3000, 5, [(301, 9)])] }
+  expect outline(job_of(even_stem(3100), [pulp])) == "pulp 0-3100"
 }
 
 test "a lower grade is used if it pays more" {

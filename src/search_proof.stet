@@ -23,7 +23,8 @@ spec fn log_cents(job: Job, from: Int, rank: Int, index: Int) -> Int {
   grade = job.prices.grades[rank]
   offer = grade.offers[index]
   paid_volume = paid_cubic_centimeters(job.stem, grade.scaling, from, offer.length)
-  cents_for(grade.pricing, offer.price.units, paid_volume)
+  price = class_price(offer, scaled_millimeters(job.stem, grade.scaling, from, offer.length))
+  cents_for(grade.pricing, price.units, paid_volume)
 }
 
 // What the wood above `from` is worth if this log is cut first.
