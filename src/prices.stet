@@ -149,16 +149,17 @@ pub fn volume(lower: Diameter, upper: Diameter, length: LogLength) -> CubicMeter
   volume_of_slices((lower * lower + upper * upper) * length)
 }
 
-// The sum of Smalian's formula over slices of one millimeter, rounded once. `squares` adds up the
-// squares of each slice's two diameters.
+// The squares of both diameters of each millimeter in a stretch, added up.
+pub type Squares = Int where 0 <= it <= max_length * 2 * stem.max_diameter * stem.max_diameter
+
+// The sum of Smalian's formula over slices of one millimeter, rounded once.
 pub spec fn smalian_of_slices(squares: Int) -> Int {
   opaque
   divisor = 113 * 8 * 1000
   (355 * squares + divisor / 2) / divisor
 }
 
-pub fn volume_of_slices(squares: Int) -> CubicMeters {
-  proved require 0 <= squares <= max_length * 2 * stem.max_diameter * stem.max_diameter
+pub fn volume_of_slices(squares: Squares) -> CubicMeters {
   claim result.units == smalian_of_slices(squares)
 
   CubicMeters.units((squares * 355 + 452_000) / 904_000)

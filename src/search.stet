@@ -121,10 +121,11 @@ fn outlook_from(
       price = offer.price_for(profile.scaled_diameter(grade.scaling, from, offer.length))
       value = grade.pricing.value(price, profile.volume(grade.scaling, from, offer.length))
       worth = value + outlooks[after_cut(job, to)].worth
+      if worth < best.worth { continue }
 
       // Cutting here wins a tie with cutting further up, unless the log would bring nothing.
       takes_tie = best.choice is none and value > 0
-      if worth > best.worth or (worth == best.worth and takes_tie) {
+      if worth > best.worth or takes_tie {
         best = Outlook { worth, choice: Choice { rank, offer: index } }
       }
     }
