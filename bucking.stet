@@ -11,7 +11,7 @@ import ./src/layout {
   are_in_order, are_whole_and_in_order, frees_a_log, has_fair_width, is_clear_of, is_cut_free,
   lay_out, length_of, total_length, uses_of,
 }
-import ./src/logs { all_pay, is_legal, total_cents, wins_tie }
+import ./src/logs { all_pay, is_legal, same_wood_has_same_squares, total_cents, wins_tie }
 import ./src/prices
 import ./src/search { best_logs }
 import ./src/stem
@@ -180,6 +180,8 @@ pub proof fn trim_is_never_paid_for(job: Job, log: Log, other_job: Job, other: L
 
   claim log.scaled_diameter == other.scaled_diameter and log.price == other.price
   claim log.volume == other.volume and log.value == other.value
+
+  same_wood_has_same_squares(job.stem, log.from, other_job.stem, other.from, log.length)
 }
 
 fn paid_length(chosen: [Log]) -> Int {

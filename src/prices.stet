@@ -116,15 +116,23 @@ pub fn PriceList.new(take grades: List<Grade>) -> PriceList fails PriceListProbl
         fail PriceListProblem.repeated_length(rank, i)
       }
 
-      for class in 1..offer.classes.size {
-        if offer.classes[class].min_diameter <= offer.classes[class - 1].min_diameter {
-          fail PriceListProblem.class_out_of_order(rank, i, class)
-        }
+      if first_out_of_order(offer.classes) is some(class) {
+        fail PriceListProblem.class_out_of_order(rank, i, class)
       }
     }
   }
 
   PriceList { grades }
+}
+
+fn first_out_of_order(classes: [DiameterClass]) -> Size? {
+  claim (result is none) == are_rising(classes)
+
+  for i in 1..classes.size {
+    if classes[i].min_diameter <= classes[i - 1].min_diameter { return i }
+  }
+
+  none
 }
 
 pub fn PriceList.rank_of(self, name: Str) -> Size? {
@@ -167,6 +175,7 @@ pub fn volume_of_slices(squares: Squares) -> CubicMeters {
 
 // The price of the last class that the scaled diameter reaches, or else the offer's own.
 pub spec fn class_price(offer: Offer, scaled: Int) -> Price {
+  opaque
   match offer.classes.find_last_where(class => class.min_diameter <= scaled) {
     some(last) => offer.classes[last].price
     none => offer.price

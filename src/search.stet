@@ -61,7 +61,7 @@ pub fn best_logs(job: Job) -> List<Log> {
 
 // Returns the outlook from each position, including the top.
 fn survey(job: Job, profile: Profile) -> List<Outlook> {
-  proved require profile.is_of(job.stem)
+  proved require identical(profile.stem, job.stem)
   claim succeeds == job.knows_every_grade()
   claim if succeeds { is_surveyed(job, result, 0) and are_bounded(result) }
 
@@ -99,7 +99,7 @@ fn outlook_from(
   outlooks: [Outlook],
 ) -> Outlook {
   proved require from < job.stem.length() and outlooks.size == job.stem.length() + 1
-  proved require profile.is_of(job.stem)
+  proved require identical(profile.stem, job.stem)
   proved require are_reaches(job, reaches, from) and are_bounded(outlooks)
   claim is_bounded(result, job.stem.length() - from)
   claim is_best(job, outlooks, from, result)
@@ -139,7 +139,7 @@ fn after_cut(job: Job, to: Position) -> Position { min(to + job.kerf, job.stem.l
 
 // Goes up from the butt, and cuts each log that the outlooks chose.
 fn follow(job: Job, profile: Profile, outlooks: [Outlook]) -> List<Log> {
-  proved require profile.is_of(job.stem) and is_surveyed(job, outlooks, 0)
+  proved require identical(profile.stem, job.stem) and is_surveyed(job, outlooks, 0)
   claim is_legal(job, result) and all_pay(result) and are_followed(job, outlooks, result, 0)
   claim total_cents(result) == outlooks[0].worth.units
 
@@ -164,7 +164,7 @@ fn follow(job: Job, profile: Profile, outlooks: [Outlook]) -> List<Log> {
 }
 
 fn log_at(job: Job, profile: Profile, from: Position, choice: Choice) -> Log {
-  proved require profile.is_of(job.stem) and can_cut(job, from, choice.rank, choice.offer)
+  proved require identical(profile.stem, job.stem) and can_cut(job, from, choice.rank, choice.offer)
   claim is_legal_log(job, result) and result.value >= 0
   claim result.from == from and result.to == end_of(job, from, choice.rank, choice.offer)
   claim result.value.units == log_cents(job, from, choice.rank, choice.offer)
