@@ -111,6 +111,29 @@ pub fn plan(job: Job) -> Plan fails UnknownGrade {
     }
   }
 
+  // The plan promises nothing that a mill's statement won't bear out: a scaled diameter is one that
+  // the paid wood has, and a price is never that of a class that the log is too thin for.
+  claim if succeeds {
+    every log in result.logs {
+      any at in 0..=top {
+        log.from <= at <= log.from + log.length and job.stem.diameter_at(at) == log.scaled_diameter
+      }
+    }
+  }
+
+  claim if succeeds {
+    every log in result.logs {
+      any grade in job.prices.grades {
+        grade.name == log.grade and any offer in grade.offers {
+          offer.length == log.length
+            and (log.price == offer.price or any class in offer.classes {
+              class.min_diameter <= log.scaled_diameter and log.price == class.price
+            })
+        }
+      }
+    }
+  }
+
   // The plan can be sawn.
   claim if succeeds {
     (every log in result.logs { is_cut_free(log, result.cuts, top) })
