@@ -6,6 +6,8 @@ import ./samples { SmallJob, array, grade_of, object, offer_of, real_job, stem_o
 const example_prices: [u8] = embed "../examples/prices.json"
 const example_stem: [u8] = embed "../examples/stem.json"
 const example_table: [u8] = embed "../examples/plan.txt"
+const mill_prices: [u8] = embed "../examples/mill_prices.json"
+const mill_table: [u8] = embed "../examples/mill_plan.txt"
 
 fn with_tool(scene: fn()) {
   scenarios.run(main, autostart: false, () => {
@@ -29,6 +31,14 @@ test "the example" with scenarios {
   with_tool(() => {
     expect run_command("prices stem --kerf 8 --trim 100")
       == CommandResult { stdout: example_table.utf8_lossy() }
+  })
+}
+
+test "the example with scalings, classes and a largest diameter" with scenarios {
+  with_tool(() => {
+    write_file("prices", mill_prices)
+    expect run_command("prices stem --kerf 8 --trim 100")
+      == CommandResult { stdout: mill_table.utf8_lossy() }
   })
 }
 
@@ -403,5 +413,6 @@ fn damaged(contents: [u8], position: u16, new_byte: u8?) -> List<u8> {
 
 test "a damaged file is read or refused, and never panics" (position: u16, new_byte: u8?) {
   _ = input.read_prices(damaged(example_prices, position, new_byte)) catch _ {}
+  _ = input.read_prices(damaged(mill_prices, position, new_byte)) catch _ {}
   _ = input.read_stem(damaged(example_stem, position, new_byte)) catch _ {}
 }

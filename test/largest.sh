@@ -33,6 +33,37 @@ awk 'BEGIN {
 "$PROGRAM" many.json stem.json --kerf 10 --trim 100 > out
 expect_ending 'logs 189000 + trim 10000 + kerf 1000 + waste 0 = 200000 mm' 10500.00
 
+# The same offers, with every scaling and 20 classes each. The stem is a millimeter too thick for g0,
+# and reaches each offer's last class, which pays what the offer did above. So g1 brings 190.
+awk 'BEGIN {
+  split("ends small_end middle solid", scalings)
+  printf "{\"grades\": ["
+  for (g = 0; g < 20; g++) {
+    printf "%s{\"name\": \"g%d\", \"min_diameter_mm\": 0, \"max_diameter_mm\": %d, ", g ? "," : "", g, g ? 20000 : 19999
+    printf "\"scaling\": \"%s\", \"pricing\": \"per_log\", \"offers\": [", scalings[g % 4 + 1]
+    for (i = 0; i < 50; i++) {
+      printf "%s{\"length_mm\": %d, \"price\": 0, \"classes\": [", i ? "," : "", 1890 + 100 * i
+      for (c = 1; c < 20; c++) printf "{\"min_diameter_mm\": %d, \"price\": 999},", 1000 * c
+      printf "{\"min_diameter_mm\": 20000, \"price\": %d}]}", 200 - 10 * g
+    }
+    printf "]}"
+  }
+  print "]}"
+}' > mills.json
+
+"$PROGRAM" mills.json stem.json --kerf 10 --trim 100 > out
+expect_ending 'logs 189000 + trim 10000 + kerf 1000 + waste 0 = 200000 mm' 10000.00
+
+# The most solid wood in one log, at the highest price.
+cat > solid.json <<END
+{"grades": [{"name": "g19", "min_diameter_mm": 0, "scaling": "solid", "pricing": "per_cubic_meter",
+  "offers": [{"length_mm": 200000, "price": 0,
+    "classes": [{"min_diameter_mm": 20000, "price": 10000000000}]}]}]}
+END
+
+"$PROGRAM" solid.json stem.json --kerf 0 --trim 0 > out
+expect_ending 'logs 200000 + trim 0 + kerf 0 + waste 0 = 200000 mm' 628318584070000.00
+
 # The most logs and the most money that the limits allow.
 cat > slices.json <<END
 {"grades": [{"name": "g19", "min_diameter_mm": 20000, "pricing": "per_log",

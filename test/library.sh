@@ -23,6 +23,35 @@ stet new caller tool empty > out
 cd caller
 stet add "$library" forest/bucking > out
 
+# README.md's program runs as it's printed there.
+sed -n '/^```stet$/,/^```$/p' "$library/README.md" | sed '/^```/d' > src/main.stet
+stet run src/main.stet > out
+printf 'saw, 1000 to 5100 mm: 42.49\nsaw, 5108 to 9208 mm: 27.27\n' | diff - out
+
+# A caller can set a scaling, classes and a largest diameter, and read what each log got.
+cat > src/main.stet <<END
+import forest/bucking { DiameterClass, Grade, Job, Measurement, Offer, PriceList, Scaling, Stem }
+
+fn main() {
+  stem = Stem.new([Measurement { at: 0, diameter: 420 }, Measurement { at: 6000, diameter: 300 }])
+  classes: List<DiameterClass> = [DiameterClass { min_diameter: 320, price: 112 }]
+  saw = Grade {
+    name: "saw",
+    min_diameter: 250,
+    max_diameter: 400,
+    scaling: Scaling.small_end,
+    pricing: :per_cubic_meter,
+    offers: [Offer { length: 4000, price: 100, classes }],
+  }
+
+  plan = bucking.plan(Job { stem, prices: PriceList.new([saw]), kerf: 8, trim: 100 })
+  for log in plan.logs { Console.print("{log.from} {log.scaled_diameter} {log.price} {log.value}") }
+}
+END
+
+stet run src/main.stet > out
+echo '951 320 112.00 36.03' | diff - out
+
 # The search prices a log with a helper that panics on more wood than one stem can hold, such as a
 # season's harvest. So a caller mustn't be able to reach it.
 cat > src/main.stet <<END
