@@ -28,13 +28,53 @@ prints
     logs 17400 + trim 400 + kerf 48 + waste 4152 = 22000 mm
     value 224.75
 
-Add `--json` for the same plan in JSON. [examples/prices.json](examples/prices.json) and
+Add `--json` for the same plan in JSON. [examples/mill_prices.json](examples/mill_prices.json) and
 [examples/stem.json](examples/stem.json) show every field of the two files. The command exits with 1
 for a mistake in a file, 2 for a wrong command line or a file that can't be read, and 3 if its output
 was lost. If a pipe's reader leaves early, as `head` does, it exits with 141 like other tools.
 
 Giving `--kerf` or `--trim` more than once is a wrong command line, even with the same value. A second
 `--json` is accepted.
+
+## A mill's rules
+
+A grade may have a `scaling` and a `max_diameter_mm`, and an offer may have `classes`:
+
+```json
+{
+  "name": "saw", "min_diameter_mm": 180, "max_diameter_mm": 600,
+  "scaling": "small_end", "pricing": "per_cubic_meter",
+  "offers": [{
+    "length_mm": 3700, "price": 88,
+    "classes": [{"min_diameter_mm": 240, "price": 100}, {"min_diameter_mm": 300, "price": 112}]
+  }]
+}
+```
+
+**`scaling`** gives a log's volume and its scaled diameter, from the paid length alone, however the
+log is priced.
+
+| Scaling | Scaled diameter | Volume |
+|-|-|-|
+| `ends`, the default | the thinner end's | the two ends' mean area, times the length (Smalian's formula) |
+| `small_end` | the thinner end's | a cylinder of the scaled diameter |
+| `middle` | halfway along, or the millimeter nearer the butt | a cylinder of the scaled diameter |
+| `solid` | the thinner end's | Smalian's formula for each millimeter, added up and then rounded |
+
+**`classes`** set the price by the scaled diameter. A log gets the price of the last class whose
+minimum it reaches, or else the offer's own, and that price is for the whole log. Above, 239 mm gets
+88, 240 mm gets 100 and 300 mm gets 112. A thicker class may pay less, or nothing. Classes never
+change which logs a grade accepts.
+
+**`max_diameter_mm`** may not be exceeded at any millimeter from one sawn end to the other, both
+included, so a swelling in the middle or in the trim counts. Exactly that diameter passes. Wood that's
+too thick for one grade may go to any other that accepts it, as far as defects permit. Without the
+field there's no limit.
+
+An unknown scaling, a largest diameter below the grade's minimum, and classes whose minimums don't
+strictly rise are mistakes in the file. Each log shows its scaled diameter and the price that it got,
+which are `scaled_mm` and `price` in the JSON. [examples/mill_plan.txt](examples/mill_plan.txt) is the
+stem above, planned by [examples/mill_prices.json](examples/mill_prices.json).
 
 ## The library
 
@@ -56,8 +96,11 @@ fn main() {
 }
 ```
 
-A plan has its `logs`, `cuts`, `waste`, total `lengths` and `value`. `stet doc bucking.stet` lists all
-that a caller can use.
+For a mill's rules, give a Grade a `scaling` such as `:small_end` or a `max_diameter`, and give an
+Offer `classes` such as `[DiameterClass { min_diameter: 240, price: 100 }]`.
+
+A plan has its `logs`, `cuts`, `waste`, total `lengths` and `value`, and each log has its
+`scaled_diameter` and `price`. `stet doc bucking.stet` lists all that a caller can use.
 
 ## How it measures
 
@@ -71,12 +114,11 @@ that a caller can use.
   isn't checked, so mark one as a defect.
 - **A defect** holds any log that shares wood with it to its `best_grade` or lower. If that's null
   (`none` in Stet), no log may include it. A log may be cut right at a defect's edge, with no margin.
-- **Prices** are `per_log` or `per_cubic_meter`, with at most two decimal places. Volume is the mean
-  area at the two ends of the paid length, times that length (Smalian's formula, with 355/113 for pi),
-  to the nearest cubic centimeter, however the log is priced. Each log's value is rounded to the
-  nearest cent, with halves going up. That formula overstates a log whose paid length begins or ends
-  in a flare or a swelling. Those two diameters are estimated like any others, so measure where a
-  swelling begins, or the line up to it will thicken the wood below.
+- **Prices** are `per_log` or `per_cubic_meter`, with at most two decimal places. Volume is as the
+  grade's scaling says, with 355/113 for pi, to the nearest cubic centimeter. Each log's value is
+  rounded to the nearest cent, with halves going up. `ends` overstates a log whose paid length begins
+  or ends in a flare or a swelling. The paid length's diameters are estimated like any others, so
+  measure where a swelling begins, or the line up to it will thicken the wood below.
 - **Cuts** take a whole kerf, unless the saw overhangs an end of the stem or the cut before. The
   stem's own ends need no cut. If two cuts would overlap, the one nearer the butt is the whole one.
 - **Ties** go to the plan whose first log is nearest the butt, then of the best grade, then of the
@@ -84,8 +126,9 @@ that a caller can use.
 - **Limits**, which keep memory and sums bounded, are 200 m of length, 20 m of diameter and a price of
   10,000,000,000.
 
-Time grows with the stem's length times the number of offers and defects. The example takes about
-4 ms, and a stem of 200 m with 1,000 offers takes 1.5 to 3 s.
+Time grows with the stem's length times the number of offers and defects. Either example takes
+about 2 ms, and a stem of 200 m with 1,000 offers takes 1 to 2 s. With 8 classes in each of those
+offers it takes about 2.5 s, with 100 about 9 s, and with 1,000 up to 20 s.
 
 ## What's proved, and what's tested
 
@@ -96,10 +139,14 @@ Proved of `plan`, for every job, where "legal" is as [src/logs.stet](src/logs.st
   ties picks.
 - Every log is a listed length plus trim, is thick enough for its grade at both sawn ends, and is
   worth at least a cent.
+- No log is anywhere thicker than its grade's largest diameter, even between its ends or in its trim.
 - No log that shares wood with a defect, even by its trim, is sold above what the defect permits.
-- Diameters, volumes and values follow the formulas above, and the plan's value is its logs' sum.
+- Diameters, scaled diameters, volumes, prices and values follow the rules above, and the plan's value
+  is its logs' sum.
+- A log's scaled diameter is one that its paid wood has, and its price is its offer's own or that of
+  a class that it reaches.
 - Trim is never paid for. In any plans for one price list, two logs of one grade and listed length,
-  whose paid wood has the same diameters, have the same volume and value.
+  whose paid wood has the same diameters, have the same scaled diameter, price, volume and value.
 - Every log has a cut at each end that needs one, and each cut is as wide as described above.
 - Every cut is against an end of a log that needs one, and the waste is just the wood that's a whole
   kerf or more from every log.
@@ -111,7 +158,7 @@ Proved of `plan`, for every job, where "legal" is as [src/logs.stet](src/logs.st
 
 It's also proved that `Stem.new` refuses just the stems whose measurements don't rise from the butt
 to a top, or that have an empty or overhanging defect, and `PriceList.new` just the lists that repeat
-a name or a grade's length.
+a name or a grade's length, or have a largest diameter below its minimum or classes that don't rise.
 
 The proofs stop at the plan that `plan` returns, and at whether a stem or a price list is refused.
 The rest is only tested:
@@ -123,12 +170,13 @@ The rest is only tested:
   numbers. How the columns line up is tested on examples.
 - **The command** prints the library's plan for drawn jobs. Each exit code has an example, and so has
   each option that's given twice.
-- **Which functions another project can call,** and what each one requires, match a fixed list.
+- **Which functions another project can call,** and what each one requires, match a fixed list. The
+  program above is run from another project, and so is one that sets a mill's rules.
 
 Drawn jobs are either stems of up to 12 mm, where ties and exact fits are common, or of real size: 10
-to 30 m, with up to about 300 measurements and prices with cents. As a check on the claims themselves,
-their logs are compared with a separate, plain planner's, and on the small stems with trying every
-plan.
+to 30 m, with up to about 300 measurements and prices with cents. Both kinds have every scaling,
+classes and largest diameters. As a check on the claims themselves, their logs are compared with a
+separate, plain planner's, and on the small stems with trying every plan.
 
 Checked at run time: the range of a number that a caller puts in a record, and that
 `Stem.diameter_at` is asked about a position on the stem. Either mistake panics, so test a number from
