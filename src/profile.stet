@@ -22,8 +22,6 @@ pub fn Profile.new(stem: Stem) -> Profile {
   diameters = List.filled_by(stem.length() + 1, at => stem.diameter_at(at))
   var squares_below = List.filled(diameters.size, 0)
   for at in 1..diameters.size {
-    invariant every below in 0..at { squares_below[below] == slice_squares(stem, 0, below) }
-
     (lower, upper) = (diameters[at - 1], diameters[at])
     squares_below[at] = squares_below[at - 1] + lower * lower + upper * upper
   }

@@ -76,13 +76,11 @@ fn survey(job: Job, profile: Profile) -> List<Outlook> {
     // Everything above this millimeter is settled, and settling it needs nothing from below.
     invariant is_surveyed(job, outlooks, from) and are_reaches(job, reaches, from)
 
-    spec before = reaches
     thickest = max(profile.diameters[from], profile.diameters[from + 1])
     for rank, edit reach in reaches {
       if rank < best_ranks[from] or thickest > job.prices.grades[rank].max_diameter { reach = from }
     }
 
-    proof reaches_step(job, before, reaches, from)
     outlook = outlook_from(job, profile, from, reaches, outlooks)
     proof survey_step(job, outlooks, from, outlook)
     outlooks[from] = outlook

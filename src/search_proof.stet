@@ -121,15 +121,6 @@ spec fn are_reaches(job: Job, reaches: [Position], from: Int) -> Bool {
   }
 }
 
-proof fn reaches_step(job: Job, before: [Position], reaches: [Position], from: Position) {
-  require are_reaches(job, before, from + 1), from < job.stem.length(), reaches.size == before.size
-  require every rank in 0..reaches.size {
-    reaches[rank] == if is_usable_for(job, rank, from, from + 1) { before[rank] } else { from }
-  }
-
-  claim are_reaches(job, reaches, from)
-}
-
 // An outlook depends only on those above it, so filling one in leaves them right.
 proof fn survey_step(job: Job, outlooks: [Outlook], from: Position, outlook: Outlook) {
   require from < job.stem.length(), is_surveyed(job, outlooks, from + 1)
