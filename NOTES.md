@@ -2,12 +2,15 @@
 
 ## Open questions about the spec
 
-None.
+- May overlength include a defect? The ticket names only the diameters as a reason to cut the extra
+  off. But the extra is trim, SPEC.md holds a log to any defect that its trim touches (rule 2), and the
+  option may not change a grade (rule 11). So an extra is cut off if it has a defect that doesn't permit
+  the log's grade, and may stay if the defect permits it.
 
 ## Rules that must always hold
 
 1. No other legal plan is worth more than the one I get, with logs scaled, priced and accepted as the
-   price list says.
+   price list says. Plans are compared with just `--trim` on each log, before any extra is left on.
 2. A log that touches a defect, even with its trim, is never sold above the grade that the defect
    permits.
 3. Every log is one that the mill takes: a listed length plus trim, and thick enough at its narrow
@@ -25,6 +28,9 @@ None.
 9. A log worth nothing isn't cut, and a tie always goes to the plan that README.md's rule picks.
 10. The table and the JSON show each piece of the plan once, in order, and output that was lost never
     exits with 0.
+11. `--overlength` never changes which logs I get, where they begin, or their grade, paid length,
+    scaled diameter, volume, price or value.
+12. No log has more trim than `--trim` and `--overlength` together.
 
 ## Other rules
 
@@ -34,6 +40,12 @@ None.
 - The minimum diameter is checked at a log's two sawn ends, and a waist between them doesn't count.
 - The largest diameter is checked at every millimeter, both sawn ends included, and exactly that
   diameter passes. Wood that's too thick for one grade may go to any other, better or worse.
+- A log's extra is the wood up to a kerf below the next log, or else up to the stem's top. All of it
+  stays on if it's 1 to `--overlength` mm, and the longer log meets its grade's diameters and defects.
+  Otherwise none does. Wood below the first log never stays on.
+- An extra that stays on is trim, so the log's end, its narrow end and the total of trim include it.
+- `--overlength` is 0 if it's left out, and has the limits of `--trim`. A bad value, or giving it twice,
+  exits with 2 and names the option.
 - A grade's scaling gives a log's volume and scaled diameter. The default, `ends`, is Smalian's, even
   though that overstates a flared log. The others are `small_end`, `middle` and `solid`.
 - A grade is priced by the log or by the cubic meter, with a price for each of its lengths. The last
