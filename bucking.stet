@@ -170,7 +170,8 @@ pub fn plan(job: Job) -> Plan fails UnknownGrade {
         == top
   }
 
-  chosen = best_logs(job)
+  best_ranks = jobs.best_ranks_of(job)
+  chosen = best_logs(job, best_ranks)
   around = lay_out(chosen, job.kerf, job.stem.length())
 
   // Each total is a part of the stem's length, so none overflows.

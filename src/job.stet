@@ -35,32 +35,35 @@ pub spec fn Job.is_sound_for(self, rank: Int, from: Int, to: Int) -> Bool {
   }
 }
 
-// For each millimeter of the stem, the rank of the best grade that may include it. Where none may,
-// that's one past the last rank.
-internal fn Job.best_ranks(self) -> List<Size> fails UnknownGrade {
-  claim succeeds == @knows_every_grade()
-  claim if succeeds { result.size == @stem.length() }
-  claim if succeeds {
-    every at in 0..result.size {
-      every rank in 0..@prices.grades.size {
-        (result[at] <= rank) == @is_sound_for(rank, at, at + 1)
-      }
+// For each millimeter of the stem, `ranks` has the rank of the best grade that may include it.
+pub spec fn are_best_ranks(job: Job, ranks: [Size]) -> Bool {
+  ranks.size == job.stem.length() and every at in 0..ranks.size {
+    every rank in 0..job.prices.grades.size {
+      (ranks[at] <= rank) == job.is_sound_for(rank, at, at + 1)
     }
   }
+}
 
-  var ranks = List.filled(@stem.length(), Size(0))
-  for index, defect in @stem.defects {
+// Where no grade may include a millimeter, its rank is one past the last.
+pub fn best_ranks_of(job: Job) -> List<Size> fails UnknownGrade {
+  claim succeeds == job.knows_every_grade()
+  claim if succeeds { are_best_ranks(job, result) }
+
+  var ranks = List.filled(job.stem.length(), Size(0))
+  for index, defect in job.stem.defects {
     invariant every at in 0..ranks.size {
-      every rank in 0..@prices.grades.size {
+      every rank in 0..job.prices.grades.size {
         (ranks[at] <= rank) == every i in 0..index {
-          if @stem.defects[i].from <= at < @stem.defects[i].to { @permits(@stem.defects[i], rank) }
+          if job.stem.defects[i].from <= at < job.stem.defects[i].to {
+            job.permits(job.stem.defects[i], rank)
+          }
         }
       }
     }
 
     permitted = match defect.best_grade {
-      some(name) => @prices.rank_of(name) else fail UnknownGrade { defect: index, name }
-      none => @prices.grades.size
+      some(name) => job.prices.rank_of(name) else fail UnknownGrade { defect: index, name }
+      none => job.prices.grades.size
     }
 
     hold_to(edit ranks, defect, permitted)

@@ -1,7 +1,7 @@
 // Finds the most valuable logs, by dynamic programming. Going down from the top a millimeter at a
 // time, it works out what the wood above each position is worth. That's the better of wasting one
 // millimeter, and cutting some log there and making the most of what's left.
-import ./job { Job }
+import ./job { Job, are_best_ranks }
 import ./logs {
   Log, all_pay, are_spaced, comes_first, is_legal, is_legal_log, is_sold_as, paid_cubic_centimeters,
   passes_through, qualifies, scaled_millimeters, total_cents, wins_tie,
@@ -20,27 +20,23 @@ data Outlook { worth: Money, choice: Choice? }
 
 // Of equally valuable plans, it takes the one whose first log is nearest the butt, then of the best
 // grade, then of the length that's listed first, and likewise for each log after that.
-pub fn best_logs(job: Job) -> List<Log> {
-  claim succeeds == job.knows_every_grade()
-  claim if succeeds { is_legal(job, result) }
-  claim if succeeds { total_cents(result) <= job.stem.length() * max_cents }
-  claim if succeeds { all_pay(result) }
-  claim if succeeds {
-    every rival: List<Log> {
-      if is_legal(job, rival) { total_cents(rival) <= total_cents(result) }
-    }
+pub fn best_logs(job: Job, best_ranks: [Size]) -> List<Log> {
+  proved require are_best_ranks(job, best_ranks)
+  claim is_legal(job, result)
+  claim total_cents(result) <= job.stem.length() * max_cents
+  claim all_pay(result)
+  claim every rival: List<Log> {
+    if is_legal(job, rival) { total_cents(rival) <= total_cents(result) }
   }
 
-  claim if succeeds {
-    every rival: List<Log> {
-      if is_legal(job, rival) and all_pay(rival) and total_cents(rival) == total_cents(result) {
-        wins_tie(job, result, rival)
-      }
+  claim every rival: List<Log> {
+    if is_legal(job, rival) and all_pay(rival) and total_cents(rival) == total_cents(result) {
+      wins_tie(job, result, rival)
     }
   }
 
   profile = Profile.new(job.stem)
-  outlooks = survey(job, profile)
+  outlooks = survey(job, profile, best_ranks)
   prove every rival: List<Log> {
     if is_legal(job, rival) { total_cents(rival) <= outlooks[0].worth.units }
   } by {
@@ -60,12 +56,10 @@ pub fn best_logs(job: Job) -> List<Log> {
 }
 
 // Returns the outlook from each position, including the top.
-fn survey(job: Job, profile: Profile) -> List<Outlook> {
-  proved require identical(profile.stem, job.stem)
-  claim succeeds == job.knows_every_grade()
-  claim if succeeds { is_surveyed(job, result, 0) and are_bounded(result) }
+fn survey(job: Job, profile: Profile, best_ranks: [Size]) -> List<Outlook> {
+  proved require identical(profile.stem, job.stem) and are_best_ranks(job, best_ranks)
+  claim is_surveyed(job, result, 0) and are_bounded(result)
 
-  best_ranks = job.best_ranks()
   top = job.stem.length()
   var outlooks = List.filled(top + 1, Outlook { worth: 0, choice: none })
 

@@ -1,3 +1,4 @@
+import ./job { best_ranks_of }
 import ./model
 import ./prices { Grade, PriceList }
 import ./samples { SmallJob, grade_of, offer_of, real_job, stem_of }
@@ -11,8 +12,10 @@ fn even_stem(length: Position, take defects: List<Defect> = []) -> Stem {
   stem_of([(0, 300), (length, 300)], defects)
 }
 
+fn logs_of(job: Job) -> List<Log> { best_logs(job, best_ranks_of(job)) }
+
 fn outline(job: Job) -> Text {
-  best_logs(job).map(log => "{log.grade} {log.from}-{log.to}").join(", ")
+  logs_of(job).map(log => "{log.grade} {log.from}-{log.to}").join(", ")
 }
 
 test "two lesser logs beat the single best one" {
@@ -32,7 +35,7 @@ test "the narrow end is measured past the trim, and may be the lower end" {
 
 test "a waist where the paid length ends counts for the volume, but not for the grade" {
   saw = grade_of("saw", 300, [(4000, 40)])
-  logs = best_logs(job_of(stem_of([(0, 400), (4000, 200), (4100, 350)]), [saw]))
+  logs = logs_of(job_of(stem_of([(0, 400), (4000, 200), (4100, 350)]), [saw]))
   expect logs.map(log => (log.narrow_end, log.volume)) == [(350, 0.314159)]
 }
 
@@ -138,7 +141,7 @@ test "the logs are those that trying every plan finds" (small: SmallJob) {
   }
 
   expected = model_best(candidates, job.kerf, 0)
-  expect best_logs(job) == expected
+  expect logs_of(job) == expected
 
   // This is the model that real stems are compared with, since they have too many plans to try.
   expect model.best_logs(job) == expected
@@ -146,5 +149,5 @@ test "the logs are those that trying every plan finds" (small: SmallJob) {
 
 test "on a stem of real size, the logs are those that the model finds" (seed: u64) {
   job = real_job(seed)
-  expect best_logs(job) == model.best_logs(job)
+  expect logs_of(job) == model.best_logs(job)
 }
