@@ -12,6 +12,7 @@ import ./src/layout {
   lay_out, length_of, total_length, uses_of,
 }
 import ./src/logs { all_pay, is_legal, same_wood_has_same_squares, total_cents, wins_tie }
+import ./src/overlength { leave_extras_on }
 import ./src/prices
 import ./src/search { best_logs }
 import ./src/stem
@@ -40,7 +41,8 @@ pub type UnknownGrade = jobs.UnknownGrade
 pub type Log = logs.Log
 pub type Span = layout.Span
 
-// Where the stem's length went. `logs` counts only the length that's paid for.
+// Where the stem's length went. `logs` counts only the length that's paid for, and `trim` includes
+// any extra that was left on.
 pub data Lengths { logs: Int, trim: Int, kerf: Int, waste: Int }
 
 // Each list runs from the butt upward. A cut's span is the wood that it destroys.
@@ -172,22 +174,18 @@ pub fn plan(job: Job) -> Plan fails UnknownGrade {
 
   best_ranks = jobs.best_ranks_of(job)
   chosen = best_logs(job, best_ranks)
-  around = lay_out(chosen, job.kerf, job.stem.length())
-
-  // Each total is a part of the stem's length, so none overflows.
-  prove every log in chosen { log.to - log.from == log.length + job.trim }
-  prove chosen.sum(log => log.to - log.from)
-    == chosen.sum(log => log.length) + chosen.size * job.trim
+  sawn = leave_extras_on(job, best_ranks, chosen)
+  around = lay_out(sawn, job.kerf, job.stem.length())
 
   lengths = Lengths {
-    logs: paid_length(chosen),
-    trim: chosen.size * job.trim,
+    logs: paid_length(sawn),
+    trim: sawn.sum(log => log.to - log.from - log.length),
     kerf: length_of(around.cuts),
     waste: length_of(around.waste),
   }
 
-  value = chosen.sum(log => log.value)
-  Plan { logs: chosen, cuts: around.cuts, waste: around.waste, lengths, value }
+  value = sawn.sum(log => log.value)
+  Plan { logs: sawn, cuts: around.cuts, waste: around.waste, lengths, value }
 }
 
 // Trim is never paid for. Take two logs of one grade and listed length, from any two plans for one

@@ -3,7 +3,14 @@ import ./prices { PriceList }
 import ./stem { Defect, Position, Stem }
 
 // `kerf` is the width of a cut, and `trim` is the unpaid length that's added to every log.
-pub data Job { stem: Stem, prices: PriceList, kerf: Position, trim: Position }
+// `overlength` is the most extra wood that may stay on a log's top end, to save a cut.
+pub data Job {
+  stem: Stem,
+  prices: PriceList,
+  kerf: Position,
+  trim: Position,
+  overlength: Position = 0,
+}
 
 // A defect names a grade that the price list doesn't have. `defect` is its index in the stem's
 // list.

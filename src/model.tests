@@ -38,19 +38,26 @@ fn thickest(job: Job, diameters: [Int], from: Int, to: Int) -> Int {
   most
 }
 
+// Whether the grade of this rank takes a log that's sawn at `from` and `to`.
+fn is_taken(job: Job, diameters: [Int], rank: Size, from: Int, to: Int) -> Bool {
+  grade = job.prices.grades[rank]
+  if min(diameters[from], diameters[to]) < grade.min_diameter { return false }
+  if thickest(job, diameters, from, to) > grade.max_diameter { return false }
+  for defect in job.stem.defects {
+    if max(from, defect.from) >= min(to, defect.to) { continue }
+    is_permitted = job.prices.grades[..rank + 1].any(better => defect.best_grade == better.name)
+    if not is_permitted { return false }
+  }
+
+  true
+}
+
 // The log that an offer makes at `from`, if it's legal and worth something.
 fn log_for(job: Job, diameters: [Int], totals: [Int], from: Int, rank: Size, offer: Offer) -> Log? {
   grade = job.prices.grades[rank]
   to = from + offer.length + job.trim
-  if to >= diameters.size { return none }
+  if to >= diameters.size or not is_taken(job, diameters, rank, from, to) { return none }
   narrow_end = min(diameters[from], diameters[to])
-  if narrow_end < grade.min_diameter { return none }
-  if thickest(job, diameters, from, to) > grade.max_diameter { return none }
-  for defect in job.stem.defects {
-    if max(from, defect.from) >= min(to, defect.to) { continue }
-    is_permitted = job.prices.grades[..rank + 1].any(better => defect.best_grade == better.name)
-    if not is_permitted { return none }
-  }
 
   // The paid length begins at the butt end, and all of the trim is above it.
   (lower, upper) = (diameters[from], diameters[from + offer.length])
@@ -127,4 +134,26 @@ pub fn best_logs(job: Job) -> List<Log> {
   }
 
   taken
+}
+
+// Leaves each log's extra on if it's short enough, and the log's grade takes the whole longer log.
+pub fn with_extras(job: Job, chosen: [Log]) -> List<Log> {
+  diameters = diameters_of(job)
+  var sawn = List<Log>()
+  for i, log in chosen {
+    extra = match chosen.get(i + 1) {
+      some(next) => next.from - log.to - job.kerf
+      none => diameters.size - 1 - log.to
+    }
+
+    to = log.to + extra
+    rank = job.prices.grades.find_where(grade => grade.name == log.grade) else panic("it's listed")
+    if 1 <= extra <= job.overlength and is_taken(job, diameters, rank, log.from, to) {
+      sawn.push(Log { ..log, to, narrow_end: min(diameters[log.from], diameters[to]) })
+    } else {
+      sawn.push(log)
+    }
+  }
+
+  sawn
 }

@@ -53,6 +53,7 @@ pub data SmallJob {
   grades: [SmallGrade; 3],
   kerf: Few,
   trim: Few,
+  overlength: Few,
 }
 
 const names: List<Text> = ["a", "b", "c"]
@@ -100,7 +101,13 @@ pub fn SmallJob.job(self) -> Job {
     grades.push(made)
   }
 
-  Job { stem: stem_of(points, defects), prices: PriceList.new(grades), kerf: @kerf, trim: @trim }
+  Job {
+    stem: stem_of(points, defects),
+    prices: PriceList.new(grades),
+    kerf: @kerf,
+    trim: @trim,
+    overlength: @overlength,
+  }
 }
 
 // From the best to the worst.
