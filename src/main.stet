@@ -1,4 +1,4 @@
-// buck PRICES STEM --kerf MM --trim MM [--json]
+// buck PRICES STEM --kerf MM --trim MM [--overlength MM] [--json]
 //
 // Exits with 1 for a mistake in a file, 2 for a wrong command line or a file that can't be read,
 // and 3 if the output was lost.
@@ -11,15 +11,17 @@ import ./report
 
 // Chooses where to cut a felled tree so that its logs bring the most money.
 data Options {
-  prices: cli.File,  // the price list, in JSON
-  stem: cli.File,    // the stem's measurements and defects, in JSON
-  kerf: Position,    // the wood that a cut destroys
-  trim: Position,    // the unpaid length that every log needs
-  as_json: Bool,     // print JSON in place of a table
+  prices: cli.File,          // the price list, in JSON
+  stem: cli.File,            // the stem's measurements and defects, in JSON
+  kerf: Position,            // the wood that a cut destroys
+  trim: Position,            // the unpaid length that every log needs
+  overlength: Position = 0,  // the most extra wood that may stay on a log, to save a cut
+  as_json: Bool,             // print JSON in place of a table
 }
 
 Options is cli.Cli {
-  prices as "PRICES", stem as "STEM", kerf as "--kerf MM", trim as "--trim MM", as_json as "--json"
+  prices as "PRICES", stem as "STEM", kerf as "--kerf MM", trim as "--trim MM"
+  overlength as "--overlength MM", as_json as "--json"
 }
 
 // The ways that a run can fail. Each one holds the message for the user.
@@ -34,7 +36,7 @@ fn run(options: Options) {
   stem_file = read_file(options.stem)
   prices = input.read_prices(price_file) catch e { fail Failure.invalid("{options.prices}: {e}") }
   stem = input.read_stem(stem_file) catch e { fail Failure.invalid("{options.stem}: {e}") }
-  job = Job { stem, prices, kerf: options.kerf, trim: options.trim }
+  job = Job { stem, prices, kerf: options.kerf, trim: options.trim, overlength: options.overlength }
   plan = bucking.plan(job) catch e { fail Failure.invalid("{options.stem}: {e}") }
 
   print(if options.as_json { report.json_of(plan) } else { report.table_of(plan) })

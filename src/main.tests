@@ -1,6 +1,6 @@
 // These tests run the real main on a simulated machine.
 import server/scenarios { CommandResult, run_command, start_command, write_file }
-import /bucking { Diameter, Grade, Offer, Price, PriceList, Stem }
+import /bucking { Defect, Diameter, Grade, Offer, Price, PriceList, Stem }
 import ./samples { SmallJob, array, grade_of, object, offer_of, real_job, stem_of, with_places }
 
 const example_prices: [u8] = embed "../examples/prices.json"
@@ -128,7 +128,7 @@ test "the command prints the library's plan for a job of real size" (seed: u64) 
   with_tool(() => {
     write_file("prices", price_file(job.prices))
     write_file("stem", stem_file(job.stem))
-    command = "prices stem --kerf {job.kerf} --trim {job.trim}"
+    command = "prices stem --kerf {job.kerf} --trim {job.trim} --overlength {job.overlength}"
     expect run_command(command) == CommandResult { stdout: report.table_of(plan) }
     expect run_command("{command} --json") == CommandResult { stdout: report.json_of(plan) }
   })
@@ -335,6 +335,147 @@ test "a largest diameter below the minimum is a mistake in the file" with scenar
   })
 }
 
+// The pole can't begin until the stem is down to 310 mm, which leaves a gap above the saw log.
+fn write_saw_and_pole(points: [(Position, Diameter)]) {
+  pole = Grade { ..grade_of("pole", 100, [(3000, 20)]), max_diameter: 310 }
+  write_job([by_volume("saw", 300, 100), pole], stem_of(points))
+}
+
+test "an extra of just the overlength stays on, and one that's longer is cut off" with scenarios {
+  with_tool(() => {
+    write_saw_and_pole([(0, 400), (4000, 320), (4250, 310), (7350, 220)])
+    expect run_command("prices stem --kerf 8 --trim 100 --overlength 118") == CommandResult {
+      stdout: """
+        piece  from mm  to mm  grade  length mm  narrow end mm  scaled mm        m3   price  value
+        log          0   4218  saw         4000            311        320  0.412177  100.00  41.22
+        cut       4218   4226
+        log       4226   7350  pole        3000            220        223  0.171801   20.00  20.00
+
+        logs 7000 + trim 342 + kerf 8 + waste 0 = 7350 mm
+        value 61.22
+
+        """,
+    }
+
+    expect run_command("prices stem --kerf 8 --trim 100 --overlength 117") == CommandResult {
+      stdout: """
+        piece  from mm  to mm  grade  length mm  narrow end mm  scaled mm        m3   price  value
+        log          0   4100  saw         4000            316        320  0.412177  100.00  41.22
+        cut       4100   4108
+        waste     4108   4218
+        cut       4218   4226
+        log       4226   7350  pole        3000            220        223  0.171801   20.00  20.00
+
+        logs 7000 + trim 224 + kerf 16 + waste 110 = 7350 mm
+        value 61.22
+
+        """,
+    }
+  })
+}
+
+test "an extra that's shorter than the kerf stays on" with scenarios {
+  with_tool(() => {
+    write_saw_and_pole([(0, 400), (4000, 320), (4111, 311), (4112, 310), (7217, 220)])
+    expect run_command("prices stem --kerf 8 --trim 100 --overlength 5") == CommandResult {
+      stdout: """
+        piece  from mm  to mm  grade  length mm  narrow end mm  scaled mm        m3   price  value
+        log          0   4104  saw         4000            311        320  0.412177  100.00  41.22
+        cut       4104   4112
+        log       4112   7217  pole        3000            220        223  0.171801   20.00  20.00
+
+        logs 7000 + trim 209 + kerf 8 + waste 0 = 7217 mm
+        value 61.22
+
+        """,
+    }
+  })
+}
+
+test "with no kerf, a log runs right up to the next" with scenarios {
+  with_tool(() => {
+    write_saw_and_pole([(0, 400), (4000, 320), (4250, 310), (7350, 220)])
+    expect run_command("prices stem --kerf 0 --trim 100 --overlength 200") == CommandResult {
+      stdout: """
+        piece  from mm  to mm  grade  length mm  narrow end mm  scaled mm        m3   price  value
+        log          0   4226  saw         4000            310        320  0.412177  100.00  41.22
+        cut       4226   4226
+        log       4226   7350  pole        3000            220        223  0.171801   20.00  20.00
+
+        logs 7000 + trim 350 + kerf 0 + waste 0 = 7350 mm
+        value 61.22
+
+        """,
+    }
+  })
+}
+
+test "the last log runs to the top, and the wood below the first is still cut off" with scenarios {
+  rot = Defect { from: 0, to: 50, best_grade: none }
+  with_tool(() => {
+    write_job([by_volume("saw", 200, 100)], stem_of([(0, 400), (4050, 320), (4300, 295)], [rot]))
+    expected = [
+      `{"logs":[{"from_mm":50,"to_mm":4300,"grade":"saw","length_mm":4000,"narrow_end_mm":295,`,
+      `"scaled_mm":320,"volume_m3":0.410922,"price":100.00,"value":41.09}],`,
+      `"cuts":[{"from_mm":42,"to_mm":50}],"waste":[{"from_mm":0,"to_mm":42}],`,
+      `"lengths_mm":{"logs":4000,"trim":250,"kerf":8,"waste":42},"value":41.09}`,
+    ]
+    expect run_command("prices stem --kerf 8 --trim 100 --overlength 200 --json")
+      == CommandResult { stdout: "{expected.join("")}\n" }
+  })
+}
+
+test "an extra that ends too thin is cut off" with scenarios {
+  with_tool(() => {
+    write_job([by_volume("saw", 200, 100)], stem_of([(0, 300), (4100, 201), (4200, 199)]))
+    expect run_command("prices stem --kerf 8 --trim 100 --overlength 200") == CommandResult {
+      stdout: """
+        piece  from mm  to mm  grade  length mm  narrow end mm  scaled mm        m3   price  value
+        log          0   4100  saw         4000            201        203  0.206103  100.00  20.61
+        cut       4100   4108
+        waste     4108   4200
+
+        logs 4000 + trim 100 + kerf 8 + waste 92 = 4200 mm
+        value 20.61
+
+        """,
+    }
+  })
+}
+
+test "an extra with a swelling is cut off" with scenarios {
+  with_tool(() => {
+    saw = Grade { ..grade_of("saw", 200, [(4000, 40)]), max_diameter: 400 }
+    write_job([saw], stem_of([(0, 400), (4100, 380), (4150, 401), (4200, 378)]))
+    expect run_command("prices stem --kerf 8 --trim 100 --overlength 200") == CommandResult {
+      stdout: """
+        piece  from mm  to mm  grade  length mm  narrow end mm  scaled mm        m3  price  value
+        log          0   4100  saw         4000            380        380  0.478150  40.00  40.00
+        cut       4100   4108
+        waste     4108   4200
+
+        logs 4000 + trim 100 + kerf 8 + waste 92 = 4200 mm
+        value 40.00
+
+        """,
+    }
+  })
+}
+
+test "an overlength has the limits of a trim, and 0 is the same as none" with scenarios {
+  with_tool(() => {
+    command = "prices stem --kerf 8 --trim 100 --overlength"
+    expect run_command("{command} 0") == CommandResult { stdout: example_table.utf8_lossy() }
+    expect run_command("{command} 200000").exit_code == 0
+    expect run_command("{command} {each(-1, 200001)}")
+      == refusal(2, "--overlength must be 0 to 200000 (see --help)")
+    expect run_command("{command} {each("1.5", "x")}")
+      == refusal(2, "--overlength has to be an integer (see --help)")
+    expect run_command(command)
+      == refusal(2, "--overlength needs a value after it: MM (see --help)")
+  })
+}
+
 test "a worthless stem isn't an error" with scenarios {
   with_tool(() => {
     write_short_stem(`{"from_mm": 0, "to_mm": 3000, "best_grade": null}`)
@@ -371,7 +512,7 @@ test "a wrong command line or a missing file exits with 2" with scenarios {
   })
 }
 
-test "a kerf or a trim that's given twice is refused" with scenarios {
+test "a kerf, a trim or an overlength that's given twice is refused" with scenarios {
   (options, repeated) = each(
     ("--kerf 50 --kerf 8 --trim 100", "--kerf"),
     ("--kerf 50 --trim 100 --kerf 8", "--kerf"),
@@ -379,6 +520,8 @@ test "a kerf or a trim that's given twice is refused" with scenarios {
     ("--kerf=8 --kerf=8 --kerf 8 --trim 100 --json", "--kerf"),
     ("--trim 100 --kerf 8 --trim=100", "--trim"),
     ("--kerf 8 --trim=0 --trim 100", "--trim"),
+    ("--kerf 8 --trim 100 --overlength 118 --overlength 118", "--overlength"),
+    ("--overlength=0 --kerf 8 --trim 100 --overlength 200", "--overlength"),
   )
 
   with_tool(() => {

@@ -133,6 +133,7 @@ pub fn real_job(seed: u64) -> Job {
     prices: PriceList.new(grades),
     kerf: if rng.chance(0.15) { 0 } else { rng.between(3, 15) },
     trim: if rng.chance(0.15) { 0 } else { rng.between(50, 300) },
+    overlength: if rng.chance(0.25) { 0 } else { rng.between(1, 3000) },
   }
 }
 
