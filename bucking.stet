@@ -11,8 +11,11 @@ import ./src/layout {
   are_in_order, are_whole_and_in_order, frees_a_log, has_fair_width, is_clear_of, is_cut_free,
   lay_out, length_of, total_length, uses_of,
 }
-import ./src/logs { all_pay, is_legal, same_wood_has_same_squares, total_cents, wins_tie }
-import ./src/overlength { leave_extras_on }
+import ./src/logs {
+  all_pay, are_spaced, is_legal, is_legal_log, one_plan_wins_tie, same_wood_has_same_squares,
+  total_cents, wins_tie,
+}
+import ./src/overlength { is_accepted, leave_extras_on, top_end, without_extra, without_extras }
 import ./src/prices
 import ./src/search { best_logs }
 import ./src/stem
@@ -63,9 +66,10 @@ pub fn plan(job: Job) -> Plan fails UnknownGrade {
   claim succeeds == job.knows_every_grade()
   claim terminates
 
-  // The plan is legal, and no legal plan is worth more.
+  // The logs are chosen as a legal plan, and no legal plan is worth more.
   claim if succeeds {
-    is_legal(job, result.logs) and result.value.units == total_cents(result.logs)
+    is_legal(job, without_extras(job, result.logs))
+      and result.value.units == total_cents(result.logs)
   }
 
   claim if succeeds {
@@ -81,8 +85,24 @@ pub fn plan(job: Job) -> Plan fails UnknownGrade {
   claim if succeeds {
     every rival: List<Log> {
       if is_legal(job, rival) and all_pay(rival) and total_cents(rival) == result.value.units {
-        wins_tie(job, result.logs, rival)
+        wins_tie(job, without_extras(job, result.logs), rival)
       }
+    }
+  }
+
+  // An extra stays on just where the rule says, and the mill still takes every log.
+  claim if succeeds {
+    every i in 0..result.logs.size { result.logs[i].to == top_end(job, result.logs, i) }
+  }
+
+  claim if succeeds {
+    are_spaced(result.logs, job.kerf) and every log in result.logs { is_accepted(job, log) }
+  }
+
+  // No log is short of trim, or runs longer than the job or the stem allows.
+  claim if succeeds {
+    every log in result.logs {
+      job.trim <= log.to - log.from - log.length <= job.trim + job.overlength and log.to <= top
     }
   }
 
@@ -165,7 +185,7 @@ pub fn plan(job: Job) -> Plan fails UnknownGrade {
 
   claim if succeeds {
     result.lengths.logs == result.logs.sum(log => log.length)
-      and result.lengths.trim == result.logs.size * job.trim
+      and result.lengths.trim == result.logs.sum(log => log.to - log.from - log.length)
       and result.lengths.kerf == total_length(result.cuts)
       and result.lengths.waste == total_length(result.waste)
       and result.lengths.logs + result.lengths.trim + result.lengths.kerf + result.lengths.waste
@@ -177,9 +197,16 @@ pub fn plan(job: Job) -> Plan fails UnknownGrade {
   sawn = leave_extras_on(job, best_ranks, chosen)
   around = lay_out(sawn, job.kerf, job.stem.length())
 
+  prove every log in sawn { is_legal_log(job, without_extra(job, log)) }
+
+  // Each total is a part of the stem's length, so none overflows.
+  prove every log in sawn { log.length <= log.to - log.from }
+  prove sawn.sum(log => log.to - log.from)
+    == sawn.sum(log => log.length) + sawn.sum(log => log.to - log.from - log.length)
+
   lengths = Lengths {
     logs: paid_length(sawn),
-    trim: sawn.sum(log => log.to - log.from - log.length),
+    trim: trim_length(sawn),
     kerf: length_of(around.cuts),
     waste: length_of(around.waste),
   }
@@ -192,7 +219,7 @@ pub fn plan(job: Job) -> Plan fails UnknownGrade {
 // price list. If their paid wood has the same diameters, they have the same scaled diameter,
 // price, volume and value, however long or thick their trim is.
 pub proof fn trim_is_never_paid_for(job: Job, log: Log, other_job: Job, other: Log) {
-  require job.knows_every_grade(), other_job.knows_every_grade()
+  require plan(job) returns _, plan(other_job) returns _
   require job.prices.grades == other_job.prices.grades
   require plan(job).logs.has(log), plan(other_job).logs.has(other)
   require log.grade == other.grade, log.length == other.length
@@ -203,7 +230,31 @@ pub proof fn trim_is_never_paid_for(job: Job, log: Log, other_job: Job, other: L
   claim log.scaled_diameter == other.scaled_diameter and log.price == other.price
   claim log.volume == other.volume and log.value == other.value
 
+  prove is_legal_log(job, without_extra(job, log))
+  prove is_legal_log(other_job, without_extra(other_job, other))
+
   same_wood_has_same_squares(job.stem, log.from, other_job.stem, other.from, log.length)
+}
+
+// Overlength never changes which logs are cut, where they begin, or what they bring. Two plans for
+// jobs that differ only in that have the same logs, apart from each one's top end and narrow end.
+pub proof fn overlength_moves_only_top_ends(job: Job, other_job: Job) {
+  require plan(job) returns _, plan(other_job) returns _
+  require identical(other_job, Job { ..job, overlength: other_job.overlength })
+
+  spec logs = plan(job).logs
+  spec others = plan(other_job).logs
+  claim logs.size == others.size and plan(job).value == plan(other_job).value
+  claim every i in 0..logs.size {
+    logs[i] == Log { ..others[i], to: logs[i].to, narrow_end: logs[i].narrow_end }
+  }
+
+  spec chosen = without_extras(job, logs)
+  spec other_chosen = without_extras(other_job, others)
+  prove is_legal(other_job, chosen) and all_pay(chosen)
+  prove is_legal(job, other_chosen) and all_pay(other_chosen)
+  prove total_cents(chosen) == total_cents(other_chosen)
+  one_plan_wins_tie(job, other_job, chosen, other_chosen)
 }
 
 fn paid_length(chosen: [Log]) -> Int {
@@ -211,4 +262,12 @@ fn paid_length(chosen: [Log]) -> Int {
   claim result == chosen.sum(log => log.length)
 
   chosen.sum(log => log.length)
+}
+
+fn trim_length(sawn: [Log]) -> Int {
+  proved require every log in sawn { log.length <= log.to - log.from }
+  proved require sawn.sum(log => log.to - log.from - log.length) <= stem.max_length
+  claim result == sawn.sum(log => log.to - log.from - log.length)
+
+  sawn.sum(log => log.to - log.from - log.length)
 }

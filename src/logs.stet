@@ -127,6 +127,7 @@ pub spec fn are_spaced(logs: [Log], kerf: Int) -> Bool {
   every i in 1..logs.size { logs[i - 1].to + kerf <= logs[i].from }
 }
 
+// A legal plan's logs have just the job's trim. Any extra is left on after they're chosen.
 pub spec fn is_legal(job: Job, logs: [Log]) -> Bool {
   (every log in logs { is_legal_log(job, log) }) and are_spaced(logs, job.kerf)
 }
@@ -167,4 +168,16 @@ pub spec fn wins_tie(job: Job, logs: [Log], rival: [Log]) -> Bool {
   if logs.size == 0 or rival.size == 0 { return logs.size == rival.size }
   if logs[0] != rival[0] { return comes_first(job, logs[0], rival[0]) }
   wins_tie(job, logs[1..], rival[1..])
+}
+
+// Under one price list, two different plans can't each win the tie with the other.
+pub proof fn one_plan_wins_tie(job: Job, other_job: Job, logs: [Log], rival: [Log]) {
+  require job.prices.grades == other_job.prices.grades
+  require wins_tie(job, logs, rival), wins_tie(other_job, rival, logs)
+  claim logs == rival
+  decreases logs.size
+
+  if logs.size > 0 and logs[0] == rival[0] {
+    one_plan_wins_tie(job, other_job, logs[1..], rival[1..])
+  }
 }
