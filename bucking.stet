@@ -253,7 +253,6 @@ pub proof fn overlength_moves_only_top_ends(job: Job, other_job: Job) {
   spec other_chosen = without_extras(other_job, others)
   prove is_legal(other_job, chosen) and all_pay(chosen)
   prove is_legal(job, other_chosen) and all_pay(other_chosen)
-  prove total_cents(chosen) == total_cents(other_chosen)
   one_plan_wins_tie(job, other_job, chosen, other_chosen)
 }
 

@@ -54,7 +54,6 @@ pub fn leave_extras_on(job: Job, best_ranks: [Size], take logs: List<Log>) -> Li
   claim are_spaced(result, job.kerf) and every log in result { is_accepted(job, log) }
 
   for i in 0..logs.size {
-    invariant logs.size == (old logs).size
     invariant every j in i..logs.size { logs[j] == (old logs)[j] }
     invariant every j in 0..i {
       without_extra(job, logs[j]) == (old logs)[j]
@@ -81,7 +80,6 @@ fn can_run_to(job: Job, best_ranks: [Size], log: Log, end: Position) -> Bool {
 
   rank = job.prices.rank_of(log.grade) else panic("a log is of a listed grade")
   grade = job.prices.grades[rank]
-  prove qualifies(job, rank, log.from, log.to)
   for at in log.to..end {
     invariant job.is_sound_for(rank, log.from, at)
     invariant passes_through(job.stem, grade.max_diameter, log.from, at)
@@ -89,6 +87,5 @@ fn can_run_to(job: Job, best_ranks: [Size], log: Log, end: Position) -> Bool {
     if rank < best_ranks[at] or job.stem.diameter_at(at + 1) > grade.max_diameter { return false }
   }
 
-  prove if job.stem.diameter_at(end) >= grade.min_diameter { qualifies(job, rank, log.from, end) }
   job.stem.diameter_at(end) >= grade.min_diameter
 }
