@@ -33,6 +33,10 @@ awk 'BEGIN {
 "$PROGRAM" many.json stem.json --kerf 10 --trim 100 > out
 expect_ending 'logs 189000 + trim 10000 + kerf 1000 + waste 0 = 200000 mm' 10500.00
 
+# The last log has 10 mm above it, so overlength saves its cut.
+"$PROGRAM" many.json stem.json --kerf 10 --trim 100 --overlength 200000 > out
+expect_ending 'logs 189000 + trim 10010 + kerf 990 + waste 0 = 200000 mm' 10500.00
+
 # The same offers, with every scaling and 20 classes each. The stem is a millimeter too thick for g0,
 # and reaches each offer's last class, which pays what the offer did above. So g1 brings 190.
 awk 'BEGIN {
@@ -72,3 +76,18 @@ END
 
 "$PROGRAM" slices.json stem.json --kerf 0 --trim 0 > out
 expect_ending 'logs 200000 + trim 0 + kerf 0 + waste 0 = 200000 mm' 2000000000000000.00
+
+# 50,000 logs of 1 mm, each with 3 mm above it that no log can begin in, since it's too thin. Every
+# other one of those extras has rot, and is cut off.
+awk 'BEGIN {
+  printf "{\"measurements\": ["
+  for (at = 0; at <= 200000; at++)
+    printf "%s{\"at_mm\": %d, \"diameter_mm\": %d}", at ? "," : "", at, at % 4 < 2 ? 20000 : 19999
+  printf "], \"defects\": ["
+  for (at = 2; at < 200000; at += 8)
+    printf "%s{\"from_mm\": %d, \"to_mm\": %d, \"best_grade\": null}", at == 2 ? "" : ",", at, at + 1
+  print "]}"
+}' > ribbed.json
+
+"$PROGRAM" slices.json ribbed.json --kerf 0 --trim 0 --overlength 200000 > out
+expect_ending 'logs 50000 + trim 75000 + kerf 0 + waste 75000 = 200000 mm' 500000000000000.00

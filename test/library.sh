@@ -52,6 +52,12 @@ END
 stet run src/main.stet > out
 echo '951 320 112.00 36.03' | diff - out
 
+# README.md's program, with an overlength that lets its last log run to the top.
+sed -n '/^```stet$/,/^```$/p' "$library/README.md" |
+  sed -e '/^```/d' -e 's/trim: 100/trim: 100, overlength: 300/' > src/main.stet
+stet run src/main.stet > out
+printf 'saw, 1000 to 5100 mm: 42.49\nsaw, 5108 to 9500 mm: 27.27\n' | diff - out
+
 # The search prices a log with a helper that panics on more wood than one stem can hold, such as a
 # season's harvest. So a caller mustn't be able to reach it.
 cat > src/main.stet <<END
