@@ -33,8 +33,27 @@ Add `--json` for the same plan in JSON. [examples/mill_prices.json](examples/mil
 for a mistake in a file, 2 for a wrong command line or a file that can't be read, and 3 if its output
 was lost. If a pipe's reader leaves early, as `head` does, it exits with 141 like other tools.
 
-Giving `--kerf` or `--trim` more than once is a wrong command line, even with the same value. A second
-`--json` is accepted.
+Giving `--kerf`, `--trim` or `--overlength` more than once is a wrong command line, even with the same
+value. A second `--json` is accepted.
+
+## Saving cuts
+
+`--overlength MM` is the most extra wood that may stay on a log's top end, to save the cut that would
+take it off. It goes from 0 to 200000, like `--trim`, and is 0 if it's left out. Logs are chosen just as
+without it, and then each one has an extra:
+
+- **If another log follows,** it's the distance between them, less one kerf. If that stays on, one
+  whole cut, against the upper log, frees both.
+- **For the last log,** it's everything above it. If that stays on, the log runs to the stem's top.
+
+The extra stays on if it's from 1 to MM millimeters, both included, and the longer log is within its
+grade's minimum and largest diameters, and touches no defect that doesn't permit its grade. Otherwise
+all of it is cut off. Wood below the first log never stays on.
+
+The extra is more trim, so it isn't paid for. The log's end and its narrow end are those of the longer
+log, and the total of trim includes the extra. Say that a log ends at 4100, the next begins at 4226,
+and the kerf is 8. The extra is 118 mm, so `--overlength 118` lets the lower log run to 4218, and one
+cut frees both. With `--overlength 117`, there are two cuts and 110 mm of waste between them.
 
 ## A mill's rules
 
@@ -97,7 +116,8 @@ fn main() {
 ```
 
 For a mill's rules, give a Grade a `scaling` such as `:small_end` or a `max_diameter`, and give an
-Offer `classes` such as `[DiameterClass { min_diameter: 240, price: 100 }]`.
+Offer `classes` such as `[DiameterClass { min_diameter: 240, price: 100 }]`. To save cuts,
+give the Job an `overlength`, as in `Job { stem, prices, kerf: 8, trim: 100, overlength: 200 }`.
 
 A plan has its `logs`, `cuts`, `waste`, total `lengths` and `value`, and each log has its
 `scaled_diameter` and `price`. `stet doc bucking.stet` lists all that a caller can use.
@@ -128,17 +148,24 @@ A plan has its `logs`, `cuts`, `waste`, total `lengths` and `value`, and each lo
 
 Time grows with the stem's length times the number of offers and defects. Either example takes
 about 2 ms, and a stem of 200 m with 1,000 offers takes 1 to 2 s. With 8 classes in each of those
-offers it takes about 2.5 s, with 100 about 9 s, and with 1,000 up to 20 s.
+offers it takes about 2.5 s, with 100 about 9 s, and with 1,000 up to 20 s. Overlength adds
+at most one more pass along the stem.
 
 ## What's proved, and what's tested
 
-Proved of `plan`, for every job, where "legal" is as [src/logs.stet](src/logs.stet) defines it:
+Proved of `plan`, for every job, where "legal" is as [src/logs.stet](src/logs.stet) defines it. A legal
+plan's logs have just the job's trim, so the first two lines are about the logs without their extras.
+The rest are about the logs as they're sawn.
 
 - The plan is legal, and no legal plan is worth more.
 - Of the legal plans that are worth as much and cut no worthless log, it's the one that the rule for
   ties picks.
 - Every log is a listed length plus trim, is thick enough for its grade at both sawn ends, and is
   worth at least a cent.
+- A log's whole extra stays on where the rule above says, and elsewhere none of it does. No log has
+  less trim than the job's, or more than its trim and overlength together.
+- Overlength never changes which logs are cut, where they begin, or their grade, paid length, scaled
+  diameter, volume, price or value.
 - No log is anywhere thicker than its grade's largest diameter, even between its ends or in its trim.
 - No log that shares wood with a defect, even by its trim, is sold above what the defect permits.
 - Diameters, scaled diameters, volumes, prices and values follow the rules above, and the plan's value
@@ -171,12 +198,13 @@ The rest is only tested:
 - **The command** prints the library's plan for drawn jobs. Each exit code has an example, and so has
   each option that's given twice.
 - **Which functions another project can call,** and what each one requires, match a fixed list. The
-  program above is run from another project, and so is one that sets a mill's rules.
+  program above is run from another project, with and without an overlength, and so is one that sets
+  a mill's rules.
 
 Drawn jobs are either stems of up to 12 mm, where ties and exact fits are common, or of real size: 10
 to 30 m, with up to about 300 measurements and prices with cents. Both kinds have every scaling,
-classes and largest diameters. As a check on the claims themselves, their logs are compared with a
-separate, plain planner's, and on the small stems with trying every plan.
+classes, largest diameters and overlengths. As a check on the claims themselves, their logs are
+compared with a separate, plain planner's, and on the small stems with trying every plan.
 
 Checked at run time: the range of a number that a caller puts in a record, and that
 `Stem.diameter_at` is asked about a position on the stem. Either mistake panics, so test a number from
