@@ -153,39 +153,64 @@ at most one more pass along the stem.
 
 ## What's proved, and what's tested
 
-Proved of `plan`, for every job, where "legal" is as [src/logs.stet](src/logs.stet) defines it. A legal
-plan's logs have just the job's trim, so the first two lines are about the logs without their extras.
-The rest are about the logs as they're sawn.
+The proofs go by the estimated diameters, which are rounded down to a millimeter, and by the defects
+that you list. A swelling that wasn't measured isn't seen. These rules are proved of `plan`, for every
+job.
 
-- The plan is legal, and no legal plan is worth more.
-- Of the legal plans that are worth as much and cut no worthless log, it's the one that the rule for
-  ties picks.
-- Every log is a listed length plus trim, is thick enough for its grade at both sawn ends, and is
-  worth at least a cent.
-- A log's whole extra stays on where the rule above says, and elsewhere none of it does. No log has
-  less trim than the job's, or more than its trim and overlength together.
+**The choice of logs**
+
+A plan is *legal* if its logs lie on the stem, a kerf or more apart, and each is a listed length plus
+exactly the job's trim, meets its grade's diameters and defects, and is valued as the price list says.
+[src/logs.stet](src/logs.stet) has the exact definition. Plans are compared before overlength leaves
+any extra on, so one that would be legal only with longer logs isn't considered.
+
+- The chosen plan is legal, and no legal plan is worth more.
+- Every log is worth at least a cent, and a tie goes to the plan that the rule for ties picks.
+
+**Each log, as it's sawn, with any extra**
+
+- It's a listed length plus trim. Its trim is at least the job's, and at most the job's trim and
+  overlength together.
+- It's thick enough for its grade at both sawn ends. A waist between them isn't checked.
+- It's nowhere thicker than its grade's largest diameter, even between its ends or in its trim.
+- If it shares wood with a defect, even by its trim, it isn't sold above what the defect permits.
+
+**Overlength**
+
+- A log's whole extra stays on where "Saving cuts" says, and elsewhere none of it does.
 - Overlength never changes which logs are cut, where they begin, or their grade, paid length, scaled
   diameter, volume, price or value.
-- No log is anywhere thicker than its grade's largest diameter, even between its ends or in its trim.
-- No log that shares wood with a defect, even by its trim, is sold above what the defect permits.
+
+**Money**
+
 - Diameters, scaled diameters, volumes, prices and values follow the rules above, and the plan's value
   is its logs' sum.
-- A log's scaled diameter is one that its paid wood has, and its price is its offer's own or that of
-  a class that it reaches.
-- Trim is never paid for. In any plans for one price list, two logs of one grade and listed length,
-  whose paid wood has the same diameters, have the same scaled diameter, price, volume and value.
-- Every log has a cut at each end that needs one, and each cut is as wide as described above.
-- Every cut is against an end of a log that needs one, and the waste is just the wood that's a whole
-  kerf or more from every log.
+- A log's scaled diameter is found somewhere along its paid length, and its price is its offer's own or
+  that of a class that this diameter reaches.
+- Trim is never paid for. Under one price list, two logs of one grade and listed length, whose paid
+  wood has the same diameters, have the same scaled diameter, price, volume and value.
+
+**Cuts and waste**
+
+- Every log has a cut at each end that isn't an end of the stem, and there are no other cuts. Each cut
+  is as wide as "How it measures" says.
+- The waste is just the wood that's a whole kerf or more from every log.
 - Logs, cuts and waste are each listed from the butt upward. No cut is listed twice, and no stretch of
   waste is empty or split in two.
-- Every millimeter is in exactly one log, cut or stretch of waste, and the four totals add up to the
-  stem's length.
-- It always ends, never overflows or panics, and fails only if a defect names an unlisted grade.
+- Every millimeter is in exactly one log, cut or stretch of waste. Logs, trim, kerf and waste add up to
+  the stem's length.
 
-It's also proved that `Stem.new` refuses just the stems whose measurements don't rise from the butt
-to a top, or that have an empty or overhanging defect, and `PriceList.new` just the lists that repeat
-a name or a grade's length, or have a largest diameter below its minimum or classes that don't rise.
+**Failures**
+
+- `plan` always ends, and never overflows or panics, unless memory runs out. It fails only if a defect
+  names an unlisted grade.
+
+It's also proved that a stem or a price list is refused for these mistakes, and for no others:
+
+- `Stem.new`: there are fewer than two measurements, the first isn't at 0, or one isn't further up than
+  the one before. Or a defect has no length, or runs past the top.
+- `PriceList.new`: two grades have one name, a grade repeats a length or has a largest diameter below
+  its minimum, or an offer's classes don't rise in diameter.
 
 The proofs stop at the plan that `plan` returns, and at whether a stem or a price list is refused.
 The rest is only tested:
@@ -206,6 +231,6 @@ to 30 m, with up to about 300 measurements and prices with cents. Both kinds hav
 classes, largest diameters and overlengths. As a check on the claims themselves, their logs are
 compared with a separate, plain planner's, and on the small stems with trying every plan.
 
-Checked at run time: the range of a number that a caller puts in a record, and that
-`Stem.diameter_at` is asked about a position on the stem. Either mistake panics, so test a number from
-outside with `Position.of(n)` and the like, as the command's readers do.
+Two mistakes by a program that calls the library are checked at run time, and panic: putting a number
+that's out of range in a record, and asking `Stem.diameter_at` about a position that's off the stem.
+So test a number from outside with `Position.of(n)` and the like.
