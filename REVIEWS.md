@@ -43,3 +43,44 @@ mm. Unless a case says otherwise, the kerf is 8, the trim is 100, and the one gr
    off the butt with an 8 mm saw, and the log begins right at the rot's edge. And since diameters are
    rounded down, 0: 401 and 4101: 400 meets a largest diameter of 400 by losing 1 mm from its butt,
    where the line gives 400.9998.
+
+## 2027-01-06, at 4faa923: no bug found
+
+A second review of the same code, which looked where the one above didn't.
+
+### What I tried
+
+- **1,500 drawn stems of real size, each changed in ways whose effect is known.** Plans stayed the same
+  with defects split, doubled and shuffled, with a worthless grade added, on top of a rotten butt, and
+  when planned again from one of their own logs. Reordering offers kept the value, and a wider kerf
+  never raised it. 393 left an extra on, and each extra saved exactly one cut.
+- **The program from before the ticket** (eef367e). Without overlength, or with 0, those stems' tables
+  and JSON are the same to the byte. 1,000 offers on 200 m take as long as they did, under 2 s. All 23
+  given cases pass.
+- **About 100 other spellings** of numbers, names and options: exponents, numbers that would wrap, a
+  million digits or brackets, a field repeated by an escape, wide and combining letters, `--kerf=8` and
+  `010`. Each was read rightly or refused. So was a stem file that was rewritten during 500 runs.
+- **The library's boundary.** A caller can't build, edit or decode a stem that skips its checks, nor
+  decode such a price list. 2,000 plans in concurrent tasks matched those made one by one, and read back
+  from their JSON. `Position.of` and the like refuse numbers just past their limits.
+- **Other large shapes,** on 30 m. A grade that buys every millimeter from 2 to 6 m took 0.8 s, and
+  10,000 grades under 5 s. One grade with all 200,000 lengths took nearly 30 s even on a stem of 100 mm,
+  which README.md's rule for time doesn't predict. No real price list is like that.
+
+### For the owner to decide
+
+These follow README.md and NOTES.md too. The defaults and the notation are those of the first review.
+
+1. **Grades in the wrong order sell bad wood as good, with no warning.** Add pulp, with a minimum of
+   70 mm and 4000 mm at 30. Take 0: 300 and 4100: 250, with a defect all along that permits only pulp.
+   Listed as saw, pulp, it's a pulp log for 7.21. Listed as pulp, saw, which is how sorting by name
+   leaves them, it's a saw log for 24.03. README.md says to list the best first, but only the order
+   says so, and nothing in the plan shows the mistake.
+2. **The saw is sent through defects, so there's no way to mark a nail or wire.** With 0: 300 and
+   9000: 250, and a defect from 4102 to 4106 that permits no grade, the cut is from 4100 to 4108,
+   right through it, though the stem has 784 mm to spare. A wider defect still gets a cut just inside
+   its edge, if a log ends there. That's right for rot. Should some defects keep the saw away too?
+3. **Two cuts may be too close to saw, even with overlength.** With 0: 300 and 8210: 250, and rot from
+   4100 to 4110, one cut is from 4100 to 4108, and another shaves 2 mm off the next log's butt.
+   `--overlength 200` keeps both, since the extra has the rot (the open question in NOTES.md). Without
+   overlength, 18 of the 1,500 drawn plans had two cuts with no wood left between them.
