@@ -443,6 +443,127 @@ test "an extra that ends too thin is cut off" with scenarios {
   })
 }
 
+// Above a log from 0 to 4100, it narrows to 120 mm and then thickens again.
+fn necked_stem(take defects: List<Defect> = []) -> Stem {
+  stem_of([(0, 300), (4100, 220), (4200, 120), (4300, 200)], defects)
+}
+
+test "an extra with a thin neck is cut off, though it ends thick enough" with scenarios {
+  with_tool(() => {
+    write_job([by_volume("saw", 200, 100)], necked_stem())
+    expect run_command("prices stem --kerf 8 --trim 100 --overlength 200") == CommandResult {
+      stdout: """
+        piece  from mm  to mm  grade  length mm  narrow end mm  scaled mm        m3   price  value
+        log          0   4100  saw         4000            220        221  0.218091  100.00  21.81
+        cut       4100   4108
+        waste     4108   4300
+
+        logs 4000 + trim 100 + kerf 8 + waste 192 = 4300 mm
+        value 21.81
+
+        """,
+    }
+  })
+}
+
+test "an extra whose neck has just the minimum stays on" with scenarios {
+  stem = stem_of([(0, 300), (4100, 220), (4200, 200), (4300, 210)])
+  with_tool(() => {
+    write_job([by_volume("saw", 200, 100)], stem)
+    expected = [
+      `{"logs":[{"from_mm":0,"to_mm":4300,"grade":"saw","length_mm":4000,"narrow_end_mm":210,`,
+      `"scaled_mm":221,"volume_m3":0.218091,"price":100.00,"value":21.81}],"cuts":[],"waste":[],`,
+      `"lengths_mm":{"logs":4000,"trim":300,"kerf":0,"waste":0},"value":21.81}`,
+    ]
+    expect run_command("prices stem --kerf 8 --trim 100 --overlength 200 --json")
+      == CommandResult { stdout: "{expected.join("")}\n" }
+  })
+}
+
+test "a neck is held to the minimum of its own log's grade" with scenarios {
+  stem = necked_stem([Defect { from: 0, to: 4300, best_grade: "pulp" }])
+  with_tool(() => {
+    write_job([by_volume("saw", 200, 100), by_volume("pulp", 70, 30)], stem)
+    expected = [
+      `{"logs":[{"from_mm":0,"to_mm":4300,"grade":"pulp","length_mm":4000,"narrow_end_mm":200,`,
+      `"scaled_mm":221,"volume_m3":0.218091,"price":30.00,"value":6.54}],"cuts":[],"waste":[],`,
+      `"lengths_mm":{"logs":4000,"trim":300,"kerf":0,"waste":0},"value":6.54}`,
+    ]
+    expect run_command("prices stem --kerf 8 --trim 100 --overlength 200 --json")
+      == CommandResult { stdout: "{expected.join("")}\n" }
+  })
+}
+
+// The upper log begins at 4226, so the lower one's extra ends at 4218. The stem is too thin at just
+// one position.
+fn write_neck_between_logs(neck: Position) {
+  points: List<(Position, Diameter)> = [
+    (0, 300),
+    (neck - 1, 250),
+    (neck, 199),
+    (neck + 1, 250),
+    (4226, 250),
+    (8326, 220),
+  ]
+  rot = Defect { from: 4218, to: 4226, best_grade: none }
+  write_job([grade_of("saw", 200, [(4000, 25)])], stem_of(points, [rot]))
+}
+
+test "a neck just below the new sawn end counts" with scenarios {
+  with_tool(() => {
+    write_neck_between_logs(4217)
+    expect run_command("prices stem --kerf 8 --trim 100 --overlength 200") == CommandResult {
+      stdout: """
+        piece  from mm  to mm  grade  length mm  narrow end mm  scaled mm        m3  price  value
+        log          0   4100  saw         4000            251        252  0.241124  25.00  25.00
+        cut       4100   4108
+        waste     4108   4218
+        cut       4218   4226
+        log       4226   8326  saw         4000            220        220  0.174201  25.00  25.00
+
+        logs 8000 + trim 200 + kerf 16 + waste 110 = 8326 mm
+        value 50.00
+
+        """,
+    }
+  })
+}
+
+test "a neck inside the cut above doesn't count" with scenarios {
+  with_tool(() => {
+    write_neck_between_logs(4219)
+    expect run_command("prices stem --kerf 8 --trim 100 --overlength 200") == CommandResult {
+      stdout: """
+        piece  from mm  to mm  grade  length mm  narrow end mm  scaled mm        m3  price  value
+        log          0   4218  saw         4000            250        252  0.241124  25.00  25.00
+        cut       4218   4226
+        log       4226   8326  saw         4000            220        220  0.174201  25.00  25.00
+
+        logs 8000 + trim 318 + kerf 8 + waste 0 = 8326 mm
+        value 50.00
+
+        """,
+    }
+  })
+}
+
+test "a waist in the paid length or the usual trim doesn't keep an extra off" with scenarios {
+  stem = stem_of([(0, 300), (2000, 150), (4000, 240), (4050, 190), (4100, 230), (4250, 220)])
+  with_tool(() => {
+    write_job([grade_of("saw", 200, [(4000, 25)])], stem)
+    expect run_command("prices stem --kerf 8 --trim 100 --overlength 200") == CommandResult {
+      stdout: """
+        piece  from mm  to mm  grade  length mm  narrow end mm  scaled mm        m3  price  value
+        log          0   4250  saw         4000            220        240  0.231850  25.00  25.00
+
+        logs 4000 + trim 250 + kerf 0 + waste 0 = 4250 mm
+        value 25.00
+
+        """,
+    }
+  })
+}
+
 test "an extra with a swelling is cut off" with scenarios {
   with_tool(() => {
     saw = Grade { ..grade_of("saw", 200, [(4000, 40)]), max_diameter: 400 }

@@ -37,10 +37,14 @@ test "wood below the first log never stays on" {
   expect outline(stem_of([(0, 150), (50, 200), (3150, 300)]), 200) == "50-3150"
 }
 
-test "the minimum diameter counts at the longer log's end, and not at a waist in the extra" {
-  expect outline(stem_with(3200, 200), 100) == "0-3200"
-  expect outline(stem_with(3200, 199), 100) == "0-3100"
-  expect outline(stem_with(3199, 199), 100) == "0-3200"
+test "the minimum diameter counts anywhere in the extra, and at the longer log's end" {
+  position = each(3101, 3150, 3199, 3200)
+  expect outline(stem_with(position, 200), 100) == "0-3200"
+  expect outline(stem_with(position, 199), 100) == "0-3100"
+}
+
+test "a waist below the extra doesn't count" {
+  expect outline(stem_with(each(1, 1500, 3000, 3099), 199), 100) == "0-3200"
 }
 
 test "a swelling of one millimeter counts anywhere in the extra" {
