@@ -133,6 +133,20 @@ pub fn plan(job: Job) -> Plan fails UnknownGrade {
     }
   }
 
+  // Saving a cut never costs a log: wood that's left on past the job's trim is nowhere too thin for
+  // the log's grade.
+  claim if succeeds {
+    every log in result.logs {
+      every grade in job.prices.grades {
+        every at in 0..=top {
+          if grade.name == log.grade and log.from + log.length + job.trim < at <= log.to {
+            job.stem.diameter_at(at) >= grade.min_diameter
+          }
+        }
+      }
+    }
+  }
+
   // The plan promises nothing that a mill's statement won't bear out: a scaled diameter is one that
   // the paid wood has, and a price is never that of a class that the log is too thin for.
   claim if succeeds {

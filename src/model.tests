@@ -136,7 +136,8 @@ pub fn best_logs(job: Job) -> List<Log> {
   taken
 }
 
-// Leaves each log's extra on if it's short enough, and the log's grade takes the whole longer log.
+// Leaves each log's extra on if it's short enough and has no neck, and the log's grade takes the
+// whole longer log.
 pub fn with_extras(job: Job, chosen: [Log]) -> List<Log> {
   diameters = diameters_of(job)
   var sawn = List<Log>()
@@ -148,7 +149,11 @@ pub fn with_extras(job: Job, chosen: [Log]) -> List<Log> {
 
     to = log.to + extra
     rank = job.prices.grades.find_where(grade => grade.name == log.grade) else panic("it's listed")
-    if 1 <= extra <= job.overlength and is_taken(job, diameters, rank, log.from, to) {
+    minimum = job.prices.grades[rank].min_diameter
+    stays_on = 1 <= extra <= job.overlength
+      and diameters[log.to + 1..to + 1].all(diameter => diameter >= minimum)
+      and is_taken(job, diameters, rank, log.from, to)
+    if stays_on {
       sawn.push(Log { ..log, to, narrow_end: min(diameters[log.from], diameters[to]) })
     } else {
       sawn.push(log)

@@ -25,6 +25,16 @@ pub spec fn keeps_grade(job: Job, log: Log, to: Int) -> Bool {
   }
 }
 
+// Whether the wood past the log's usual trim, up to and including `to`, is nowhere thinner than its
+// grade's minimum.
+pub spec fn has_thick_extra(job: Job, log: Log, to: Int) -> Bool {
+  to <= job.stem.length() and every grade in job.prices.grades {
+    every at in log.from + log.length + job.trim + 1..to + 1 {
+      if grade.name == log.grade { job.stem.diameter_at(at) >= grade.min_diameter }
+    }
+  }
+}
+
 // Where log `i` has to end: past all of its extra if that may stay on, and otherwise past none.
 pub spec fn top_end(job: Job, logs: [Log], i: Int) -> Int {
   require 0 <= i < logs.size
@@ -36,7 +46,9 @@ pub spec fn top_end(job: Job, logs: [Log], i: Int) -> Int {
     logs[i + 1].from - usual - job.kerf
   }
 
-  stays_on = 1 <= extra <= job.overlength and keeps_grade(job, logs[i], usual + extra)
+  stays_on = 1 <= extra <= job.overlength
+    and keeps_grade(job, logs[i], usual + extra)
+    and has_thick_extra(job, logs[i], usual + extra)
   if stays_on { usual + extra } else { usual }
 }
 
@@ -76,7 +88,7 @@ pub fn leave_extras_on(job: Job, best_ranks: [Size], take logs: List<Log>) -> Li
 fn can_run_to(job: Job, best_ranks: [Size], log: Log, end: Position) -> Bool {
   proved require are_best_ranks(job, best_ranks) and is_legal_log(job, log)
   proved require log.to < end <= job.stem.length()
-  claim result == keeps_grade(job, log, end)
+  claim result == (keeps_grade(job, log, end) and has_thick_extra(job, log, end))
 
   rank = job.prices.rank_of(log.grade) else panic("a log is of a listed grade")
   grade = job.prices.grades[rank]

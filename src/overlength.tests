@@ -71,6 +71,16 @@ test "the logs are the model's, with their extras" (small: SmallJob, seed: u64) 
   }
 }
 
+// Drawn jobs seldom have a neck in an extra. Here each millimeter around the log's top end is just
+// too thin, just thick enough, or thicker.
+test "an extra stays on just if all of it is thick enough" {
+  var points: List<(Position, Diameter)> = [(0, 300), (3098, 300)]
+  points.append([(3099, each(199, 200)), (3100, 200)])
+  for at in 3101..=3104 { points.push((at, each(199, 200, 201))) }
+  is_thick_enough = points.all(((at, diameter)) => at <= 3100 or diameter >= 200)
+  expect outline(stem_of(points), 4) == if is_thick_enough { "0-3104" } else { "0-3100" }
+}
+
 fn without_top_ends(plan: Plan) -> List<Log> {
   plan.logs.map(log => Log { ..log, to: 0, narrow_end: 0 })
 }
