@@ -2,10 +2,7 @@
 
 ## Open questions about the spec
 
-- May overlength include a defect? The ticket names only the diameters as a reason to cut the extra
-  off. But the extra is trim, SPEC.md holds a log to any defect that its trim touches (rule 2), and the
-  option may not change a grade (rule 11). So an extra is cut off if it has a defect that doesn't permit
-  the log's grade, and may stay if the defect permits it.
+None.
 
 ## Rules that must always hold
 
@@ -31,18 +28,23 @@
 11. `--overlength` never changes which logs I get, where they begin, or their grade, paid length,
     scaled diameter, volume, price or value.
 12. No log has more trim than `--trim` and `--overlength` together.
+13. Wood that overlength leaves on a log is nowhere thinner than the minimum of that log's grade.
 
 ## Other rules
 
 - A log that ends just where a defect begins, or begins just where one ends, doesn't touch it.
 - The saw may overhang an end of the stem or the cut before, so a cut may be narrower than the kerf.
   Two logs are always a whole kerf apart or more.
-- The minimum diameter is checked at a log's two sawn ends, and a waist between them doesn't count.
+- The minimum diameter is checked at a log's two sawn ends, and all along any extra that stays on. A
+  waist in the paid length, in the ordinary trim or inside a cut doesn't count.
 - The largest diameter is checked at every millimeter, both sawn ends included, and exactly that
   diameter passes. Wood that's too thick for one grade may go to any other, better or worse.
 - A log's extra is the wood up to a kerf below the next log, or else up to the stem's top. All of it
-  stays on if it's 1 to `--overlength` mm, and the longer log meets its grade's diameters and defects.
-  Otherwise none does. Wood below the first log never stays on.
+  stays on if it's 1 to `--overlength` mm, and is within its grade's minimum and largest diameters at
+  every millimeter, up to and including the new sawn end. Exactly either diameter passes. Otherwise
+  none does. Wood below the first log never stays on.
+- An extra is cut off if it has a defect that doesn't permit the log's grade, and may stay if the
+  defect permits it.
 - An extra that stays on is trim, so the log's end, its narrow end and the total of trim include it.
 - `--overlength` is 0 if it's left out, and has the limits of `--trim`. A bad value, or giving it twice,
   exits with 2 and names the option.

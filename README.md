@@ -46,9 +46,15 @@ without it, and then each one has an extra:
   whole cut, against the upper log, frees both.
 - **For the last log,** it's everything above it. If that stays on, the log runs to the stem's top.
 
-The extra stays on if it's from 1 to MM millimeters, both included, and the longer log is within its
-grade's minimum and largest diameters, and touches no defect that doesn't permit its grade. Otherwise
-all of it is cut off. Wood below the first log never stays on.
+The extra stays on if all of these hold, and otherwise all of it is cut off:
+
+- It's from 1 to MM millimeters long, both included.
+- It's within its grade's minimum and largest diameters at every millimeter, up to and including the
+  new sawn end. Exactly either diameter passes. A waist in the paid length, in the ordinary trim or
+  inside the cut above doesn't count.
+- Each defect that it touches permits the log's grade.
+
+Wood below the first log never stays on.
 
 The extra is more trim, so it isn't paid for. The log's end and its narrow end are those of the longer
 log, and the total of trim includes the extra. Say that a log ends at 4100, the next begins at 4226,
@@ -130,8 +136,8 @@ A plan has its `logs`, `cuts`, `waste`, total `lengths` and `value`, and each lo
 - **Measurements** run from the butt, at 0, to the top, so the last gives the stem's length. Between
   them, a diameter lies on a straight line, rounded down to a millimeter.
 - **Grades** are listed from best to worst. A log needs the grade's minimum diameter at both of its
-  sawn ends, trim included, and the thinner of those is its narrow end. A thinner waist between them
-  isn't checked, so mark one as a defect.
+  sawn ends, trim included, and the thinner of those is its narrow end. A thinner waist in the paid
+  length or the ordinary trim isn't checked, so mark one as a defect.
 - **A defect** holds any log that shares wood with it to its `best_grade` or lower. If that's null
   (`none` in Stet), no log may include it. A log may be cut right at a defect's edge, with no margin.
 - **Prices** are `per_log` or `per_cubic_meter`, with at most two decimal places. Volume is as the
@@ -171,7 +177,8 @@ any extra on, so one that would be legal only with longer logs isn't considered.
 
 - It's a listed length plus trim. Its trim is at least the job's, and at most the job's trim and
   overlength together.
-- It's thick enough for its grade at both sawn ends. A waist between them isn't checked.
+- It's thick enough for its grade at both sawn ends, and at every millimeter of any extra. A waist in
+  the paid length or the ordinary trim isn't checked.
 - It's nowhere thicker than its grade's largest diameter, even between its ends or in its trim.
 - If it shares wood with a defect, even by its trim, it isn't sold above what the defect permits.
 

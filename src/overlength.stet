@@ -83,8 +83,8 @@ pub fn leave_extras_on(job: Job, best_ranks: [Size], take logs: List<Log>) -> Li
   logs
 }
 
-// Whether the log would keep its grade if it ran on to `end`. The extra is trim, so a defect in it
-// counts.
+// Whether the log's grade takes every millimeter of an extra that runs to `end`. The extra is trim,
+// so a defect in it counts.
 fn can_run_to(job: Job, best_ranks: [Size], log: Log, end: Position) -> Bool {
   proved require are_best_ranks(job, best_ranks) and is_legal_log(job, log)
   proved require log.to < end <= job.stem.length()
@@ -95,9 +95,11 @@ fn can_run_to(job: Job, best_ranks: [Size], log: Log, end: Position) -> Bool {
   for at in log.to..end {
     invariant job.is_sound_for(rank, log.from, at)
     invariant passes_through(job.stem, grade.max_diameter, log.from, at)
+    invariant has_thick_extra(job, log, at)
 
-    if rank < best_ranks[at] or job.stem.diameter_at(at + 1) > grade.max_diameter { return false }
+    fits = grade.min_diameter <= job.stem.diameter_at(at + 1) <= grade.max_diameter
+    if rank < best_ranks[at] or not fits { return false }
   }
 
-  job.stem.diameter_at(end) >= grade.min_diameter
+  true
 }
