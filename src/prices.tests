@@ -38,6 +38,44 @@ test "classes have to rise strictly" {
   expect PriceList.new([Grade { ..grade_of("saw", []), offers }]) fails :class_out_of_order(0, 1, 2)
 }
 
+// With so few values, a list often has several mistakes.
+type Few = Int where 1 <= it <= 4
+data DrawnOffer { length: Few, repeats_a_class: Bool }
+data DrawnGrade { name: Few, max_diameter: Few, offers: List<DrawnOffer> }
+
+// Goes through the list as it's written, and compares each entry with all of those before it.
+fn first_mistake(grades: [DrawnGrade]) -> PriceListProblem? {
+  for rank, grade in grades {
+    if grades[..rank].any(earlier => earlier.name == grade.name) { return :repeated_name(rank) }
+    if grade.max_diameter < 2 { return :max_diameter_below_min(rank) }
+    for i, offer in grade.offers {
+      if grade.offers[..i].any(earlier => earlier.length == offer.length) {
+        return :repeated_length(rank, i)
+      }
+
+      if offer.repeats_a_class { return :class_out_of_order(rank, i, 1) }
+    }
+  }
+
+  none
+}
+
+test "a refusal names the first mistake in the list" (drawn: List<DrawnGrade>) {
+  grades = drawn.map(grade => Grade {
+    name: "{grade.name}",
+    min_diameter: 2,
+    max_diameter: grade.max_diameter,
+    pricing: :per_log,
+    offers: grade.offers.map(offer => {
+      offer_of(offer.length, 10, [(1, 10), (if offer.repeats_a_class { 1 } else { 2 }, 10)])
+    }),
+  })
+
+  var refusal: PriceListProblem? = none
+  _ = PriceList.new(grades) catch problem { refusal = problem }
+  expect refusal == first_mistake(drawn)
+}
+
 test "a log gets the price of the last class that it reaches, even if that's lower" {
   offer = offer_of(4000, 88, [(240, 100), (300, 112), (301, 50), (600, 0)])
   expect [0, 239, 240, 299, 300, 301, 599, 600, 20_000].map(scaled => offer.price_for(scaled))
