@@ -77,8 +77,8 @@ END
 "$PROGRAM" slices.json stem.json --kerf 0 --trim 0 > out
 expect_ending 'logs 200000 + trim 0 + kerf 0 + waste 0 = 200000 mm' 2000000000000000.00
 
-# 50,000 logs of 1 mm, each with 3 mm above it that no log can begin in, since it's too thin. Every
-# other one of those extras has rot, and is cut off.
+# 50,000 logs of 1 mm, each with 3 mm above it that no log can begin in, since it's too thin. So
+# each of those extras has a neck, and is cut off. Every other one has rot too.
 awk 'BEGIN {
   printf "{\"measurements\": ["
   for (at = 0; at <= 200000; at++)
@@ -90,4 +90,15 @@ awk 'BEGIN {
 }' > ribbed.json
 
 "$PROGRAM" slices.json ribbed.json --kerf 0 --trim 0 --overlength 200000 > out
+expect_ending 'logs 50000 + trim 0 + kerf 0 + waste 150000 = 200000 mm' 500000000000000.00
+
+# The same logs, from a grade that takes the thinner wood but doesn't pay for it. Now only the
+# extras with rot are cut off.
+cat > lenient.json <<END
+{"grades": [{"name": "g19", "min_diameter_mm": 19999, "pricing": "per_log",
+  "offers": [{"length_mm": 1, "price": 0,
+    "classes": [{"min_diameter_mm": 20000, "price": 10000000000}]}]}]}
+END
+
+"$PROGRAM" lenient.json ribbed.json --kerf 0 --trim 0 --overlength 200000 > out
 expect_ending 'logs 50000 + trim 75000 + kerf 0 + waste 75000 = 200000 mm' 500000000000000.00
