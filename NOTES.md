@@ -60,7 +60,10 @@ None.
 - Measurements that are out of order or at the same position are refused, and not sorted or averaged.
 - A defect has to be at least 1 mm long and lie on the stem. Defects may overlap and come in any order.
 - Grade names are compared exactly and may be blank. A defect that names an unlisted one is refused.
-- A price list may not repeat a grade's name, or a length within one grade.
+- A price list may not repeat a grade's name, or a length within one grade. A refusal names the list's
+  first mistake, and for a repeat that's the later entry.
+- On a short stem, time grows about in step with the price list's size, however it's divided into
+  grades, and however many defects name them.
 - A stem that yields no log, even because the price list is empty, gets a plan that's all waste.
 - With a kerf of 0, cuts are still listed, with no width.
 - In the command's files, an unknown field is refused. `defects` may be left out, but a defect's

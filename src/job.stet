@@ -66,6 +66,7 @@ pub fn best_ranks_of(job: Job) -> List<Size> fails UnknownGrade {
   spec fixed_size = 1 + job.stem.length() + list_size(job.prices.grades)
   claim cost.steps() <= 10 * (fixed_size + defects_size(job.stem.defects))
 
+  ranks_by_name = job.prices.ranks_by_name()
   var ranks = List.filled(job.stem.length(), Size(0))
   for index, defect in job.stem.defects {
     invariant cost.steps() <= 10 * (fixed_size + defects_size(job.stem.defects[..index]))
@@ -80,7 +81,7 @@ pub fn best_ranks_of(job: Job) -> List<Size> fails UnknownGrade {
     }
 
     permitted = match defect.best_grade {
-      some(name) => job.prices.rank_of(name) else fail UnknownGrade { defect: index, name }
+      some(name) => ranks_by_name.get(name) else fail UnknownGrade { defect: index, name }
       none => job.prices.grades.size
     }
 

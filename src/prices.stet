@@ -111,20 +111,16 @@ pub fn PriceList.new(take grades: List<Grade>) -> PriceList fails PriceListProbl
   // The work grows in step with the list's size, however it's divided.
   claim cost.steps() <= 10 * (1 + list_size(old grades))
 
+  var names = Set<Text>()
   for rank, grade in grades {
-    if grades[..rank].any(earlier => earlier.name == grade.name) {
-      fail PriceListProblem.repeated_name(rank)
-    }
-
+    if not names.add(grade.name) { fail PriceListProblem.repeated_name(rank) }
     if grade.max_diameter < grade.min_diameter {
       fail PriceListProblem.max_diameter_below_min(rank)
     }
 
+    var lengths = Set<LogLength>()
     for i, offer in grade.offers {
-      if grade.offers[..i].any(earlier => earlier.length == offer.length) {
-        fail PriceListProblem.repeated_length(rank, i)
-      }
-
+      if not lengths.add(offer.length) { fail PriceListProblem.repeated_length(rank, i) }
       if first_out_of_order(offer.classes) is some(class) {
         fail PriceListProblem.class_out_of_order(rank, i, class)
       }
@@ -148,6 +144,16 @@ pub fn PriceList.rank_of(self, name: Str) -> Size? {
   claim every rank, grade in @grades { (result == rank) == (grade.name == name) }
 
   @grades.find_where(grade => grade.name == name)
+}
+
+// For looking up many names, since `rank_of` goes through the list each time.
+internal fn PriceList.ranks_by_name(self) -> Map<Text, Size> {
+  claim every name: Text { result.get(name) == @rank_of(name) }
+  claim cost.steps() <= 10 * (1 + list_size(@grades))
+
+  var ranks = Map<Text, Size>()
+  for rank, grade in @grades { ranks[grade.name] = rank }
+  ranks
 }
 
 // Smalian's formula in cubic centimeters, to the nearest one: the mean area of the two ends, times
