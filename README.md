@@ -86,6 +86,14 @@ log is priced.
 | `middle` | halfway along, or the millimeter nearer the butt | a cylinder of the scaled diameter |
 | `solid` | the thinner end's | Smalian's formula for each millimeter, added up and then rounded |
 
+`ends` and `middle` both go by the diameters as you give them, so they overstate a log that has a flare
+or a swelling where it's scaled. The plan will favor such a log, and may waste wood to get it. Take a
+6000 mm stem of 300 mm that swells to 450 at 3000, from 2900 to 3100, and a grade that buys 4000 mm at
+100 a cubic meter. By `middle`, the plan wastes the first meter to put the log's middle on the swelling,
+for 63.62, where `solid` gives 29.10. If your stem has a flare or a swelling, ask the mill how it would
+scale it. If it wouldn't pay for it, plan by `solid`, or give the diameters that the mill would record.
+If you leave a swelling out, check it against `max_diameter_mm` yourself.
+
 **`classes`** set the price by the scaled diameter. A log gets the price of the last class whose
 minimum it reaches, or else the offer's own, and that price is for the whole log. Above, 239 mm gets
 88, 240 mm gets 100 and 300 mm gets 112. A thicker class may pay less, or nothing. Classes never
@@ -135,16 +143,23 @@ A plan has its `logs`, `cuts`, `waste`, total `lengths` and `value`, and each lo
   butt end, and all of the trim is at its top end.
 - **Measurements** run from the butt, at 0, to the top, so the last gives the stem's length. Between
   them, a diameter lies on a straight line, rounded down to a millimeter.
-- **Grades** are listed from best to worst. A log needs the grade's minimum diameter at both of its
-  sawn ends, trim included, and the thinner of those is its narrow end. A thinner waist in the paid
-  length or the ordinary trim isn't checked, so mark one as a defect.
+- **Grades** are listed from best to worst. That order alone ranks them, and nothing checks it against
+  their names, prices or diameters. If pulp comes before saw, as it does when they're sorted by name,
+  wood that's only fit for pulp can be sold as a saw log, with no warning. So put the best grade first,
+  and check the order whenever a list has been sorted, merged or exported.
+- **A grade's minimum diameter** is needed at both of a log's sawn ends, trim included, and the thinner
+  of those is its narrow end. A thinner waist in the paid length or the ordinary trim isn't checked, so
+  mark one as a defect.
 - **A defect** holds any log that shares wood with it to its `best_grade` or lower. If that's null
   (`none` in Stet), no log may include it. A log may be cut right at a defect's edge, with no margin.
+  A defect keeps logs away, and never the saw, so it can't make metal safe: a cut may run right through
+  a nail that's marked with null. Take the metal out first, or else check each of the plan's cuts
+  against where it lies, and don't saw one that comes near it.
 - **Prices** are `per_log` or `per_cubic_meter`, with at most two decimal places. Volume is as the
   grade's scaling says, with 355/113 for pi, to the nearest cubic centimeter. Each log's value is
-  rounded to the nearest cent, with halves going up. `ends` overstates a log whose paid length begins
-  or ends in a flare or a swelling. The paid length's diameters are estimated like any others, so
-  measure where a swelling begins, or the line up to it will thicken the wood below.
+  rounded to the nearest cent, with halves going up. `ends` and `middle` can overstate a log with a
+  flare or a swelling, as "A mill's rules" explains. The paid length's diameters are estimated like any
+  others, so measure where a swelling begins, or the line up to it will thicken the wood below.
 - **Cuts** take a whole kerf, unless the saw overhangs an end of the stem or the cut before. The
   stem's own ends need no cut. If two cuts would overlap, the one nearer the butt is the whole one.
 - **Ties** go to the plan whose first log is nearest the butt, then of the best grade, then of the

@@ -583,6 +583,72 @@ test "an extra with a swelling is cut off" with scenarios {
   })
 }
 
+test "an extra with rot is cut off, even if that takes two cuts side by side" with scenarios {
+  stem = stem_of([(0, 300), (8210, 250)], [Defect { from: 4100, to: 4110, best_grade: none }])
+  with_tool(() => {
+    write_job([by_volume("saw", 200, 100)], stem)
+    expect run_command("prices stem --kerf 8 --trim 100 --overlength 200") == CommandResult {
+      stdout: """
+        piece  from mm  to mm  grade  length mm  narrow end mm  scaled mm        m3   price  value
+        log          0   4100  saw         4000            275        275  0.260163  100.00  26.02
+        cut       4100   4108
+        cut       4108   4110
+        log       4110   8210  saw         4000            250        250  0.216104  100.00  21.61
+
+        logs 8000 + trim 200 + kerf 10 + waste 0 = 8210 mm
+        value 47.63
+
+        """,
+    }
+  })
+}
+
+// README.md warns of the next three.
+test "the order of the grades alone ranks them" with scenarios {
+  (saw, pulp) = (by_volume("saw", 200, 100), by_volume("pulp", 70, 30))
+  stem = stem_of([(0, 300), (4100, 250)], [Defect { from: 0, to: 4100, best_grade: "pulp" }])
+  with_tool(() => {
+    write_job([saw, pulp], stem)
+    expect run_command("prices stem --kerf 8 --trim 100").stdout.ends_with("\nvalue 7.21\n")
+    write_job([pulp, saw], stem)
+    expect run_command("prices stem --kerf 8 --trim 100").stdout.ends_with("\nvalue 24.03\n")
+  })
+}
+
+test "a defect keeps logs away, and never the saw" with scenarios {
+  nail = Defect { from: 4102, to: 4106, best_grade: none }
+  with_tool(() => {
+    write_job([by_volume("saw", 200, 100)], stem_of([(0, 300), (9000, 250)], [nail]))
+    expect run_command("prices stem --kerf 8 --trim 100").stdout
+      .contains("\ncut       4100   4108\n")
+  })
+}
+
+test "scaling by the middle favors a swelling" with scenarios {
+  saw = by_volume("saw", 200, 100)
+  stem = stem_of([(0, 300), (2900, 300), (3000, 450), (3100, 300), (6000, 300)])
+  with_tool(() => {
+    write_job([Grade { ..saw, scaling: :middle }], stem)
+    expect run_command("prices stem --kerf 8 --trim 100") == CommandResult {
+      stdout: """
+        piece  from mm  to mm  grade  length mm  narrow end mm  scaled mm        m3   price  value
+        waste        0    992
+        cut        992   1000
+        log       1000   5100  saw         4000            300        450  0.636173  100.00  63.62
+        cut       5100   5108
+        waste     5108   6000
+
+        logs 4000 + trim 100 + kerf 16 + waste 1884 = 6000 mm
+        value 63.62
+
+        """,
+    }
+
+    write_job([Grade { ..saw, scaling: :solid }], stem)
+    expect run_command("prices stem --kerf 8 --trim 100").stdout.ends_with("\nvalue 29.10\n")
+  })
+}
+
 test "an overlength has the limits of a trim, and 0 is the same as none" with scenarios {
   with_tool(() => {
     command = "prices stem --kerf 8 --trim 100 --overlength"
