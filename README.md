@@ -167,10 +167,29 @@ A plan has its `logs`, `cuts`, `waste`, total `lengths` and `value`, and each lo
 - **Limits**, which keep memory and sums bounded, are 200 m of length, 20 m of diameter and a price of
   10,000,000,000.
 
-Time grows with the stem's length times the number of offers and defects. Either example takes
-about 2 ms, and a stem of 200 m with 1,000 offers takes 1 to 2 s. With 8 classes in each of those
-offers it takes about 2.5 s, with 100 about 9 s, and with 1,000 up to 20 s. Overlength adds
-at most one more pass along the stem.
+## How long it takes
+
+Time grows with the stem's length times the number of grades, offers and defects. So on a short stem
+it's about in step with the price list's size, however that's divided into grades. Classes add to it,
+by an amount that depends on the stem's shape. For each extra that's short enough to stay on,
+overlength goes once along the extra and once through the grades.
+
+These times are of the command, as `stet build` makes it, without overlength, on one core of an Intel
+Xeon server. They're measurements and not limits, and another machine or job may take several times as
+long. The last job has taken 138 s elsewhere.
+
+| Stem | Price list | Time |
+|-|-|-|
+| examples/stem.json | either example | 3 ms |
+| 100 mm | one grade of 200,000 offers, or 200 grades of 1,000 | 0.1 s |
+| 100 mm | 200,000 grades of one offer | 0.4 s |
+| 200 m, tapering evenly from 1000 to 100 mm | 1,000 offers | 2 s |
+| the same | 1,000 offers of 8 classes each | 4 s |
+| the same | 1,000 offers of 100 or 1,000 classes each | 10 to 13 s |
+| 200 m, with a random diameter at every millimeter | 1,000 offers of 1,000 classes each | 42 s |
+
+The lists of 1,000 offers had 20 grades, which bought 50 lengths from 1890 to 6790 mm by the cubic
+meter. Their classes were spread evenly up to the stem's largest diameter.
 
 ## What's proved, and what's tested
 
@@ -234,10 +253,19 @@ It's also proved that a stem or a price list is refused for these mistakes, and 
 - `PriceList.new`: two grades have one name, a grade repeats a length or has a largest diameter below
   its minimum, or an offer's classes don't rise in diameter.
 
-The proofs stop at the plan that `plan` returns, and at whether a stem or a price list is refused.
-The rest is only tested:
+And it's proved that two parts of the work take steps in proportion to their input, if a lookup in a
+hash table costs the size of its key:
 
-- **Which reason** a refusal gives, on examples.
+- Checking a price list goes by its grades, offers and classes, and the lengths of its names.
+- Finding the grade that each millimeter permits goes by those, plus the stem's length, plus each
+  defect's length and name.
+
+The proofs stop there, at the plan that `plan` returns, and at whether a stem or a price list is
+refused. The rest is only tested:
+
+- **Which reason** a refusal gives, on examples. A drawn price list is refused for its first mistake.
+- **The time of a whole run,** on a stem of 100 mm with 200,000 offers that are divided in four ways,
+  and with 200,000 defects.
 - **Reading the files.** Drawn jobs read back as they were written, and examples of unknown, missing,
   repeated and out-of-range fields are refused.
 - **The table and the JSON** show each piece of a drawn job's plan once, in order, with its own
