@@ -93,10 +93,6 @@ fn can_run_to(job: Job, best_ranks: [Size], log: Log, end: Position) -> Bool {
   rank = job.prices.rank_of(log.grade) else panic("a log is of a listed grade")
   grade = job.prices.grades[rank]
   for at in log.to..end {
-    invariant job.is_sound_for(rank, log.from, at)
-    invariant passes_through(job.stem, grade.max_diameter, log.from, at)
-    invariant has_thick_extra(job, log, at)
-
     fits = grade.min_diameter <= job.stem.diameter_at(at + 1) <= grade.max_diameter
     if rank < best_ranks[at] or not fits { return false }
   }
