@@ -253,19 +253,12 @@ It's also proved that a stem or a price list is refused for these mistakes, and 
 - `PriceList.new`: two grades have one name, a grade repeats a length or has a largest diameter below
   its minimum, or an offer's classes don't rise in diameter.
 
-And it's proved that two parts of the work take steps in proportion to their input, if a lookup in a
-hash table costs the size of its key:
-
-- Checking a price list goes by its grades, offers and classes, and the lengths of its names.
-- Finding the grade that each millimeter permits goes by those, plus the stem's length, plus each
-  defect's length and name.
-
-The proofs stop there, at the plan that `plan` returns, and at whether a stem or a price list is
-refused. The rest is only tested:
+The proofs stop at the plan that `plan` returns, and at whether a stem or a price list is refused.
+The rest is only tested:
 
 - **Which reason** a refusal gives, on examples. A drawn price list is refused for its first mistake.
-- **The time of a whole run,** on a stem of 100 mm with 200,000 offers that are divided in four ways,
-  and with 200,000 defects.
+- **Time.** A stem of 100 mm is planned within 10 s by lists of 200,000 offers, divided in ways that go
+  from one grade to 200,000. So it is with 200,000 defects, and a repeated entry is refused as quickly.
 - **Reading the files.** Drawn jobs read back as they were written, and examples of unknown, missing,
   repeated and out-of-range fields are refused.
 - **The table and the JSON** show each piece of a drawn job's plan once, in order, with its own

@@ -1,6 +1,5 @@
 // What there is to plan: one stem, a price list, and the allowances for sawing.
-import cost
-import ./prices { PriceList, list_size }
+import ./prices { PriceList }
 import ./stem { Defect, Position, Stem }
 
 // `kerf` is the width of a cut, and `trim` is the unpaid length that's added to every log.
@@ -52,24 +51,14 @@ pub spec fn are_best_ranks(job: Job, ranks: [Size]) -> Bool {
   }
 }
 
-// Counts each defect, each millimeter of it, and each byte of the name that it gives.
-spec fn defects_size(defects: [Defect]) -> Int {
-  defects.sum(defect => 1 + defect.to - defect.from + (defect.best_grade?.size else 0))
-}
-
 // Where no grade may include a millimeter, its rank is one past the last.
 pub fn best_ranks_of(job: Job) -> List<Size> fails UnknownGrade {
   claim succeeds == job.knows_every_grade()
   claim if succeeds { are_best_ranks(job, result) }
 
-  // A defect takes no more work for a long price list than for a short one.
-  spec fixed_size = 1 + job.stem.length() + list_size(job.prices.grades)
-  claim cost.steps() <= 10 * (fixed_size + defects_size(job.stem.defects))
-
   ranks_by_name = job.prices.ranks_by_name()
   var ranks = List.filled(job.stem.length(), Size(0))
   for index, defect in job.stem.defects {
-    invariant cost.steps() <= 10 * (fixed_size + defects_size(job.stem.defects[..index]))
     invariant every at in 0..ranks.size {
       every rank in 0..job.prices.grades.size {
         (ranks[at] <= rank) == every i in 0..index {

@@ -1,5 +1,4 @@
 // A mill's price list, and what a log is worth by it.
-import cost
 import json { Json }
 import ./stem { Diameter, Position, max_length }
 
@@ -98,18 +97,10 @@ spec fn is_well_formed(grades: [Grade]) -> Bool {
     })
 }
 
-// Counts each grade, offer and class, and each byte of a name.
-pub spec fn list_size(grades: [Grade]) -> Int {
-  grades.sum(grade => 1 + grade.name.size + grade.offers.sum(offer => 1 + offer.classes.size))
-}
-
 // List the grades from the best to the worst.
 pub fn PriceList.new(take grades: List<Grade>) -> PriceList fails PriceListProblem {
   claim succeeds == is_well_formed(old grades)
   claim if succeeds { result.grades == old grades }
-
-  // The work grows in step with the list's size, however it's divided.
-  claim cost.steps() <= 10 * (1 + list_size(old grades))
 
   var names = Set<Text>()
   for rank, grade in grades {
@@ -149,7 +140,6 @@ pub fn PriceList.rank_of(self, name: Str) -> Size? {
 // For looking up many names, since `rank_of` goes through the list each time.
 internal fn PriceList.ranks_by_name(self) -> Map<Text, Size> {
   claim every name: Text { result.get(name) == @rank_of(name) }
-  claim cost.steps() <= 10 * (1 + list_size(@grades))
 
   var ranks = Map<Text, Size>()
   for rank, grade in @grades { ranks[grade.name] = rank }

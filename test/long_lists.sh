@@ -44,7 +44,8 @@ expect_quickly() {
 }
 
 stem 0 > stem.json
-for shape in '1 200000' '200 1000' '200000 1' '1 100000 100000 1'; do
+for shape in '1 200000' '2 100000' '20 10000' '200 1000' '2000 100' '20000 10' '200000 1' \
+  '1 100000 100000 1' '100000 1 1 100000' '1 200000 200000 0'; do
   price_list "$shape" > prices.json
   expect_quickly "grades and offers $shape" 0 'value 5.00'
 done
