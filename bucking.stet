@@ -218,6 +218,11 @@ pub fn plan(job: Job) -> Plan fails UnknownGrade {
   prove sawn.sum(log => log.to - log.from)
     == sawn.sum(log => log.length) + sawn.sum(log => log.to - log.from - log.length)
 
+  // Without these, the limit on the total of trim takes a long search.
+  prove sawn.sum(log => log.length) >= 0
+  prove total_length(around.cuts) >= 0 and total_length(around.waste) >= 0
+  prove sawn.sum(log => log.to - log.from) <= top
+
   lengths = Lengths {
     logs: paid_length(sawn),
     trim: trim_length(sawn),
