@@ -1,20 +1,10 @@
-import ./src/samples { SmallJob, grade_of, stem_of }
+import ./src/samples { SmallJob, grade_of, job_of, stem_of }
 
 test "a whole plan, worked out by hand" {
-  saw = Grade {
-    name: "saw",
-    min_diameter: 250,
-    pricing: :per_cubic_meter,
-    offers: [Offer { length: 4000, price: 100 }],
-  }
-
+  saw = grade_of("saw", 250, [(4000, 100)], :per_cubic_meter)
+  pulp = grade_of("pulp", 80, [(3000, 9.50)])
   rot = Defect { from: 0, to: 1000, best_grade: none }
-  job = Job {
-    stem: stem_of([(0, 420), (8500, 250)], [rot]),
-    prices: PriceList.new([saw, grade_of("pulp", 80, [(3000, 9.50)])]),
-    kerf: 8,
-    trim: 100,
-  }
+  job = job_of(stem_of([(0, 420), (8500, 250)], [rot]), [saw, pulp], kerf: 8)
 
   // The saw log's paid length goes from 400 to 320 mm, so it has pi / 8 * (0.16 + 0.1024) * 4 cubic
   // meters. The pulp log's goes from 317 to 257 mm.

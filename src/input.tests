@@ -3,9 +3,9 @@ import /bucking { Offer }
 const ends =
   `"measurements": [{"at_mm": 0, "diameter_mm": 300}, {"at_mm": 900, "diameter_mm": 250}]`
 
-fn stem_with(defects: Str) -> Text { "\{{ends}, \"defects\": [{defects}]}" }
+fn stem_text(defects: Str) -> Text { "\{{ends}, \"defects\": [{defects}]}" }
 
-fn prices_with(offer: Str) -> Text {
+fn prices_text(offer: Str) -> Text {
   `{"grades": [{"name": "saw", "min_diameter_mm": 200, "pricing": "per_log", "offers": [`
     + offer
     + "]}]}"
@@ -21,11 +21,11 @@ fn list_refusal(text: Str) -> Text {
   "accepted"
 }
 
-fn price_refusal(offer: Str) -> Text { list_refusal(prices_with(offer)) }
+fn price_refusal(offer: Str) -> Text { list_refusal(prices_text(offer)) }
 
 test "a stem is read with its defects" {
   stem = read_stem(
-    stem_with(
+    stem_text(
       `{"from_mm": 1, "to_mm": 2, "best_grade": "pulp"}, {"from_mm": 3, "to_mm": 4, "best_grade": null}`
     )
   )
@@ -38,7 +38,7 @@ test "a stem is read with its defects" {
 }
 
 test "a price list is read exactly" {
-  expect read_prices(prices_with(`{"length_mm": 4000, "price": 19.99}`)).grades == [
+  expect read_prices(prices_text(`{"length_mm": 4000, "price": 19.99}`)).grades == [
     Grade {
       name: "saw",
       min_diameter: 200,
@@ -51,13 +51,13 @@ test "a price list is read exactly" {
 test "a mistake in a stem is refused, and not guessed at" {
   expect stem_refusal("\{{ends}, \"defect\": []}")
     == "line 1: defect isn't allowed here. Did you mean defects?"
-  expect stem_refusal(stem_with(`{"from_mm": 1, "to_mm": 2}`))
+  expect stem_refusal(stem_text(`{"from_mm": 1, "to_mm": 2}`))
     == `"defects[0]": needs a best_grade, or null if it permits none`
-  expect stem_refusal(stem_with(`{"from_mm": -1, "to_mm": 2, "best_grade": null}`))
+  expect stem_refusal(stem_text(`{"from_mm": -1, "to_mm": 2, "best_grade": null}`))
     == `"defects[0].from_mm": must be 0 to 200000`
-  expect stem_refusal(stem_with(`{"from_mm": 1.5, "to_mm": 2, "best_grade": null}`))
+  expect stem_refusal(stem_text(`{"from_mm": 1.5, "to_mm": 2, "best_grade": null}`))
     == `"defects[0].from_mm": must be a whole number`
-  expect stem_refusal(stem_with(`{"from_mm": 1, "to_mm": 901, "best_grade": null}`))
+  expect stem_refusal(stem_text(`{"from_mm": 1, "to_mm": 901, "best_grade": null}`))
     == "defects[0] runs past the last measurement"
 }
 
@@ -117,8 +117,8 @@ test "a class needs a diameter and a price, within their limits, and nothing els
 }
 
 // Between them, these have every kind of record but a class, and every field that's needed.
-const whole_prices: Text = prices_with(`{"length_mm": 4000, "price": 19.99}`)
-const whole_stem: Text = stem_with(`{"from_mm": 1, "to_mm": 2, "best_grade": null}`)
+const whole_prices: Text = prices_text(`{"length_mm": 4000, "price": 19.99}`)
+const whole_stem: Text = stem_text(`{"from_mm": 1, "to_mm": 2, "best_grade": null}`)
 
 // The file once for each of its records, with a field added to that record.
 fn with_stray_fields(file: Str) -> List<Text> {

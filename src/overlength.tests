@@ -1,68 +1,66 @@
-import /bucking { Defect, Diameter, Grade, Plan, PriceList, Stem }
+import /bucking { Defect, Diameter, Grade, Plan, Stem }
 import ./model
-import ./samples { SmallJob, grade_of, real_job, stem_of }
+import ./samples {
+  SmallJob, even_stem, even_stem_except, grade_of, job_of, outline, real_job, stem_of,
+}
 
-// Only saw logs are bought, and each takes 3100 mm with its trim.
-fn outline(take stem: Stem, overlength: Position) -> Text {
+// Only saw logs of 200 to 300 mm are bought, and each takes 3100 mm with its trim.
+fn saw_job(take stem: Stem, overlength: Position) -> Job {
   saw = Grade { ..grade_of("saw", 200, [(3000, 40)]), max_diameter: 300 }
-  prices = PriceList.new([grade_of("veneer", 0, []), saw, grade_of("pulp", 0, [])])
-  plan = bucking.plan(Job { stem, prices, kerf: 10, trim: 100, overlength })
-  plan.logs.map(log => "{log.from}-{log.to}").join(", ")
-}
-
-fn even_stem(length: Position, take defects: List<Defect> = []) -> Stem {
-  stem_of([(0, 300), (length, 300)], defects)
-}
-
-// A stem of 3200 mm that's 300 mm thick, except at one position.
-fn stem_with(position: Position, diameter: Diameter) -> Stem {
-  stem_of(List.filled_by(3201, at => (Position(at), if at == position { diameter } else { 300 })))
+  job_of(stem, [grade_of("veneer", 0, []), saw, grade_of("pulp", 0, [])], overlength: overlength)
 }
 
 test "the last log runs to the top, if all of the extra may stay" {
-  expect outline(even_stem(3200), 100) == "0-3200"
-  expect outline(even_stem(3200), each(0, 90, 99)) == "0-3100"
-  expect outline(even_stem(3101), 1) == "0-3101"
+  expect outline(saw_job(even_stem(3200), 100)) == "saw 0-3200"
+  expect outline(saw_job(even_stem(3200), each(0, 90, 99))) == "saw 0-3100"
+  expect outline(saw_job(even_stem(3101), 1)) == "saw 0-3101"
 }
 
 test "a log runs to a kerf below the next, if all of the extra may stay" {
   // The second log has to begin at 3160, where the stem is thick enough again.
   stem = stem_of([(0, 300), (3100, 200), (3150, 200), (3151, 199), (3160, 200), (6260, 200)])
   rot = Defect { from: 3150, to: 3151, best_grade: none }
-  expect outline(Stem.new(stem.measurements, [rot]), 50) == "0-3150, 3160-6260"
-  expect outline(Stem.new(stem.measurements, [rot]), 49) == "0-3100, 3160-6260"
+  expect outline(saw_job(Stem.new(stem.measurements, [rot]), 50)) == "saw 0-3150, saw 3160-6260"
+  expect outline(saw_job(Stem.new(stem.measurements, [rot]), 49)) == "saw 0-3100, saw 3160-6260"
 }
 
 test "wood below the first log never stays on" {
-  expect outline(stem_of([(0, 150), (50, 200), (3150, 300)]), 200) == "50-3150"
+  expect outline(saw_job(stem_of([(0, 150), (50, 200), (3150, 300)]), 200)) == "saw 50-3150"
 }
 
 test "the minimum diameter counts anywhere in the extra, and at the longer log's end" {
   position = each(3101, 3150, 3199, 3200)
-  expect outline(stem_with(position, 200), 100) == "0-3200"
-  expect outline(stem_with(position, 199), 100) == "0-3100"
+  expect outline(saw_job(even_stem_except(3200, position, 200), 100)) == "saw 0-3200"
+  expect outline(saw_job(even_stem_except(3200, position, 199), 100)) == "saw 0-3100"
 }
 
 test "a waist below the extra doesn't count" {
-  expect outline(stem_with(each(1, 1500, 3000, 3099), 199), 100) == "0-3200"
+  expect outline(saw_job(even_stem_except(3200, each(1, 1500, 3000, 3099), 199), 100))
+    == "saw 0-3200"
 }
 
 test "a swelling of one millimeter counts anywhere in the extra" {
-  expect outline(stem_with(each(3101, 3150, 3199, 3200), 301), 100) == "0-3100"
+  expect outline(saw_job(even_stem_except(3200, each(3101, 3150, 3199, 3200), 301), 100))
+    == "saw 0-3100"
 }
 
 test "an extra is cut off if it has a defect that doesn't permit the log's grade" {
   from = each(3100, 3150, 3199)
-  for (best_grade, expected) in [("veneer", "0-3200"), ("saw", "0-3200"), ("pulp", "0-3100")] {
-    expect outline(even_stem(3200, [Defect { from, to: from + 1, best_grade }]), 100) == expected
+  for (best_grade, expected) in [
+    ("veneer", "saw 0-3200"),
+    ("saw", "saw 0-3200"),
+    ("pulp", "saw 0-3100"),
+  ] {
+    expect outline(saw_job(even_stem(3200, [Defect { from, to: from + 1, best_grade }]), 100))
+      == expected
   }
 
-  expect outline(even_stem(3200, [Defect { from, to: from + 1, best_grade: none }]), 100)
-    == "0-3100"
+  expect outline(saw_job(even_stem(3200, [Defect { from, to: from + 1, best_grade: none }]), 100))
+    == "saw 0-3100"
 }
 
 test "an extra doesn't let in a log that's too thin at the end of its usual trim" {
-  expect outline(stem_of([(0, 200), (1, 199), (3100, 199), (3200, 200)]), 200) == ""
+  expect outline(saw_job(stem_of([(0, 200), (1, 199), (3100, 199), (3200, 200)]), 200)) == ""
 }
 
 test "the logs are the model's, with their extras" (small: SmallJob, seed: u64) {
@@ -78,7 +76,8 @@ test "an extra stays on just if all of it is thick enough" {
   points.append([(3099, each(199, 200)), (3100, 200)])
   for at in 3101..=3104 { points.push((at, each(199, 200, 201))) }
   is_thick_enough = points.all(((at, diameter)) => at <= 3100 or diameter >= 200)
-  expect outline(stem_of(points), 4) == if is_thick_enough { "0-3104" } else { "0-3100" }
+  expect outline(saw_job(stem_of(points), 4))
+    == if is_thick_enough { "saw 0-3104" } else { "saw 0-3100" }
 }
 
 fn without_top_ends(plan: Plan) -> List<Log> {

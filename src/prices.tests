@@ -1,30 +1,28 @@
 import math { pi }
-import ./samples { offer_of }
+import ./samples { grade_of, offer_of }
 import ./stem { max_diameter }
 
-fn grade_of(name: Str, lengths: [LogLength]) -> Grade {
-  offers = lengths.map(length => Offer { length, price: 10 })
-  Grade { name, min_diameter: 0, pricing: :per_log, offers }
-}
-
 test "grades rank in the order that they're listed" {
-  list = PriceList.new([grade_of("saw", [3000]), grade_of("pulp", [3000])])
+  list = PriceList.new([grade_of("saw", 0, [(3000, 10)]), grade_of("pulp", 0, [(3000, 10)])])
   expect list.rank_of("saw") == 0
   expect list.rank_of("pulp") == 1
   expect list.rank_of("Pulp") is none
 }
 
 test "a name or a grade's length may be listed only once" {
-  saw = grade_of("saw", [3000, 4000])
-  expect PriceList.new([saw, grade_of("pulp", []), saw]) fails :repeated_name(2)
-  expect PriceList.new([saw, grade_of("pulp", [1, 2, 1])]) fails :repeated_length(1, 2)
+  saw = grade_of("saw", 0, [(3000, 10), (4000, 10)])
+  expect PriceList.new([saw, grade_of("pulp", 0, []), saw]) fails :repeated_name(2)
+  expect PriceList.new([
+    saw,
+    grade_of("pulp", 0, [(1, 10), (2, 10), (1, 10)]),
+  ]) fails :repeated_length(1, 2)
 }
 
 test "a grade's largest diameter may equal its minimum, but not be below it" {
-  exact = Grade { ..grade_of("saw", [3000]), min_diameter: 200, max_diameter: 200 }
+  exact = Grade { ..grade_of("saw", 200, [(3000, 10)]), max_diameter: 200 }
   expect PriceList.new([exact]).grades == [exact]
   expect PriceList.new([
-    grade_of("pulp", []),
+    grade_of("pulp", 0, []),
     Grade { ..exact, max_diameter: 199 },
   ]) fails :max_diameter_below_min(1)
 }
@@ -35,7 +33,11 @@ test "classes have to rise strictly" {
     offer_of(4000, 80, [(240, 90), (300, 100), (each(300, 299, 0), 110)]),
   ]
 
-  expect PriceList.new([Grade { ..grade_of("saw", []), offers }]) fails :class_out_of_order(0, 1, 2)
+  expect PriceList.new([Grade { ..grade_of("saw", 0, []), offers }]) fails :class_out_of_order(
+    0,
+    1,
+    2,
+  )
 }
 
 // With so few values, a list often has several mistakes.

@@ -1,5 +1,5 @@
-import /bucking { Job, PriceList }
-import ./samples { SmallJob, array, grade_of, object, real_job, stem_of, with_places }
+import /bucking { Job }
+import ./samples { SmallJob, array, grade_of, job_of, object, real_job, stem_of, with_places }
 
 // Columns are two spaces apart or more, and a grade's name may have one space in it.
 fn cells_of(line: Str) -> List<Text> {
@@ -108,8 +108,8 @@ test "the JSON shows each piece once, in order" (small: SmallJob, seed: u64) {
 
 test "a grade's name can't add a row to the table, or a field to the JSON" {
   name = "a\",\"value\":9\\\nlog"
-  prices = PriceList.new([grade_of(name, 0, [(1000, 1)])])
-  plan = bucking.plan(Job { stem: stem_of([(0, 9), (1000, 9)]), prices, kerf: 0, trim: 0 })
+  grade = grade_of(name, 0, [(1000, 1)])
+  plan = bucking.plan(job_of(stem_of([(0, 9), (1000, 9)]), [grade], kerf: 0, trim: 0))
   expect table_of(plan).lines().size == 5
   expect json.parse(json_of(plan)).root().at("logs").item(0).at("grade").as_text() == name
 }

@@ -1,5 +1,7 @@
-// Jobs for the tests of several modules.
+// What the tests of several modules share: short ways to write a job and to show its plan, and then
+// two kinds of drawn job.
 import random { Rng }
+import /bucking
 import ./job { Job }
 import ./prices {
   DiameterClass, Grade, LogLength, Money, Offer, Price, PriceList, Pricing, Scaling,
@@ -10,12 +12,28 @@ pub fn stem_of(points: [(Position, Diameter)], take defects: List<Defect> = []) 
   Stem.new(points.map(((at, diameter)) => Measurement { at, diameter }), defects)
 }
 
-// A grade that's priced by the log.
-pub fn grade_of(name: Str, min_diameter: Diameter, offers: [(LogLength, Price)]) -> Grade {
+// A stem that's 300 mm thick throughout.
+pub fn even_stem(length: Position, take defects: List<Defect> = []) -> Stem {
+  stem_of([(0, 300), (length, 300)], defects)
+}
+
+// A stem that's 300 mm thick, except at one position.
+pub fn even_stem_except(length: Position, position: Position, diameter: Diameter) -> Stem {
+  stem_of(
+    List.filled_by(length + 1, at => (Position(at), if at == position { diameter } else { 300 }))
+  )
+}
+
+pub fn grade_of(
+  name: Str,
+  min_diameter: Diameter,
+  offers: [(LogLength, Price)],
+  pricing: Pricing = :per_log,
+) -> Grade {
   Grade {
     name,
     min_diameter,
-    pricing: :per_log,
+    pricing,
     offers: offers.map(((length, price)) => Offer { length, price }),
   }
 }
@@ -26,6 +44,21 @@ pub fn offer_of(length: LogLength, price: Price, classes: [(Diameter, Price)]) -
     price,
     classes: classes.map(((min_diameter, paid)) => DiameterClass { min_diameter, price: paid }),
   }
+}
+
+pub fn job_of(
+  take stem: Stem,
+  take grades: List<Grade>,
+  kerf: Position = 10,
+  trim: Position = 100,
+  overlength: Position = 0,
+) -> Job {
+  Job { stem, prices: PriceList.new(grades), kerf, trim, overlength }
+}
+
+// The grade and the sawn ends of each log in the job's plan, as in "saw 0-3100, pulp 3110-6210".
+pub fn outline(job: Job) -> Text {
+  bucking.plan(job).logs.map(log => "{log.grade} {log.from}-{log.to}").join(", ")
 }
 
 type Few = Int where 0 <= it <= 3

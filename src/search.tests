@@ -1,22 +1,12 @@
 import ./job { best_ranks_of }
 import ./model
-import ./prices { Grade, PriceList }
-import ./samples { SmallJob, grade_of, offer_of, real_job, stem_of }
-import ./stem { Defect, Diameter, Stem }
-
-fn job_of(take stem: Stem, take grades: List<Grade>) -> Job {
-  Job { stem, prices: PriceList.new(grades), kerf: 10, trim: 100 }
+import ./prices { Grade }
+import ./samples {
+  SmallJob, even_stem, even_stem_except, grade_of, job_of, offer_of, outline, real_job, stem_of,
 }
-
-fn even_stem(length: Position, take defects: List<Defect> = []) -> Stem {
-  stem_of([(0, 300), (length, 300)], defects)
-}
+import ./stem { Defect }
 
 fn logs_of(job: Job) -> List<Log> { best_logs(job, best_ranks_of(job)) }
-
-fn outline(job: Job) -> Text {
-  logs_of(job).map(log => "{log.grade} {log.from}-{log.to}").join(", ")
-}
 
 test "two lesser logs beat the single best one" {
   saw = grade_of("saw", 0, [(5000, 70), (3000, 40)])
@@ -60,9 +50,8 @@ test "a swelling of one millimeter counts anywhere in a log, and exactly the lar
   grades: List<Grade> = [saw, grade_of("pulp", 0, [(3000, 5)])]
   expect outline(job_of(even_stem(3100), grades)) == "saw 0-3100"
 
-  swollen = each(0, 1, 1500, 3000, 3050, 3099, 3100)
-  points = List.filled_by(3101, at => (Position(at), Diameter(300 + Int(at == swollen))))
-  expect outline(job_of(stem_of(points), grades)) == "pulp 0-3100"
+  swollen = even_stem_except(3100, each(0, 1, 1500, 3000, 3050, 3099, 3100), 301)
+  expect outline(job_of(swollen, grades)) == "pulp 0-3100"
 }
 
 test "a swelling may lie in the cut between two logs" {
