@@ -1,5 +1,6 @@
-// A slow, plain planner for the tests. It's written from SPEC.md and README.md, and calls none of
-// the library's code.
+// Two slow, plain planners for the tests. `best_by_trying_every_plan` is plainly right, but only
+// gets through tiny stems. It checks `best_by_scheduling`, which can plan stems of real size. Both
+// are written from SPEC.md and README.md, and call none of the library's code.
 import ./job { Job }
 import ./logs { Log }
 import ./prices { CubicMeters, Money, Offer }
@@ -101,7 +102,7 @@ fn log_for(job: Job, diameters: [Int], totals: [Int], from: Int, rank: Size, off
 }
 
 // Every log that could be cut, in the order that ties are broken.
-pub fn paying_logs(job: Job) -> List<Log> {
+fn paying_logs(job: Job) -> List<Log> {
   diameters = diameters_of(job)
   totals = running_squares(diameters)
   var found = List<Log>()
@@ -116,8 +117,36 @@ pub fn paying_logs(job: Job) -> List<Log> {
   found
 }
 
+pub fn best_by_trying_every_plan(job: Job) -> List<Log> {
+  // Of the ways to sell one stretch, only the first that pays most can be in the answer.
+  var candidates = List<Log>()
+  for log in paying_logs(job) {
+    if candidates.any(c => c.from == log.from and c.to == log.to and c.value >= log.value) {
+      continue
+    }
+
+    candidates.retain(c => c.from != log.from or c.to != log.to)
+    candidates.push(log)
+  }
+
+  try_every_plan(candidates, job.kerf, 0)
+}
+
+// Tries every plan for the wood above `start`, in the order that ties are broken.
+fn try_every_plan(candidates: [Log], kerf: Int, start: Int) -> List<Log> {
+  var best = List<Log>()
+  for first in candidates {
+    if first.from < start { continue }
+    var logs = try_every_plan(candidates, kerf, first.to + kerf)
+    logs.insert(0, first)
+    if logs.sum(log => log.value) > best.sum(log => log.value) { best = logs }
+  }
+
+  best
+}
+
 // Schedules the logs as weighted intervals: each one is either taken or left.
-pub fn best_logs(job: Job) -> List<Log> {
+pub fn best_by_scheduling(job: Job) -> List<Log> {
   candidates = paying_logs(job)
   successors = candidates.map(log => candidates.partition_point(c => c.from < log.to + job.kerf))
 

@@ -65,7 +65,7 @@ test "an extra doesn't let in a log that's too thin at the end of its usual trim
 
 test "the logs are the model's, with their extras" (small: SmallJob, seed: u64) {
   for job in [small.job(), real_job(seed)] {
-    expect bucking.plan(job).logs == model.with_extras(job, model.best_logs(job))
+    expect bucking.plan(job).logs == model.with_extras(job, model.best_by_scheduling(job))
   }
 }
 

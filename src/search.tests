@@ -102,41 +102,16 @@ test "ties go to the butt, then the better grade, then the length that's listed 
   expect outline(job_of(even_stem(5000), grades)) == "a 0-4100"
 }
 
-// Tries every plan for the wood above `start`, in the order that ties are broken.
-fn model_best(candidates: [Log], kerf: Int, start: Int) -> List<Log> {
-  var best = List<Log>()
-  for first in candidates {
-    if first.from < start { continue }
-    var logs = model_best(candidates, kerf, first.to + kerf)
-    logs.insert(0, first)
-    if logs.sum(log => log.value) > best.sum(log => log.value) { best = logs }
-  }
-
-  best
-}
-
 test "the logs are those that trying every plan finds" (small: SmallJob) {
   job = small.job()
-
-  // Of the ways to sell one stretch, only the first that pays most can be in the answer.
-  var candidates = List<Log>()
-  for log in model.paying_logs(job) {
-    if candidates.any(c => c.from == log.from and c.to == log.to and c.value >= log.value) {
-      continue
-    }
-
-    candidates.retain(c => c.from != log.from or c.to != log.to)
-    candidates.push(log)
-  }
-
-  expected = model_best(candidates, job.kerf, 0)
+  expected = model.best_by_trying_every_plan(job)
   expect logs_of(job) == expected
 
   // This is the model that real stems are compared with, since they have too many plans to try.
-  expect model.best_logs(job) == expected
+  expect model.best_by_scheduling(job) == expected
 }
 
-test "on a stem of real size, the logs are those that the model finds" (seed: u64) {
+test "on a stem of real size, the logs are those that scheduling finds" (seed: u64) {
   job = real_job(seed)
-  expect logs_of(job) == model.best_logs(job)
+  expect logs_of(job) == model.best_by_scheduling(job)
 }
