@@ -1,4 +1,6 @@
 import /bucking { Offer }
+import ./samples { SmallJob, example_prices, example_stem, mill_prices, real_job }
+import ./writers { price_file, stem_file }
 
 const ends =
   `"measurements": [{"at_mm": 0, "diameter_mm": 300}, {"at_mm": 900, "diameter_mm": 250}]`
@@ -48,6 +50,15 @@ test "a price list is read exactly" {
   ]
 }
 
+test "a job's files read back as that job" (small: SmallJob, seed: u64) {
+  for job in [small.job(), real_job(seed)] {
+    expect read_prices(price_file(job.prices)).grades == job.prices.grades
+    stem = read_stem(stem_file(job.stem))
+    expect stem.measurements == job.stem.measurements
+    expect stem.defects == job.stem.defects
+  }
+}
+
 test "a mistake in a stem is refused, and not guessed at" {
   expect stem_refusal("\{{ends}, \"defect\": []}")
     == "line 1: defect isn't allowed here. Did you mean defects?"
@@ -84,6 +95,11 @@ test "a largest diameter has a diameter's limits, and isn't null" {
   expect grade_refusal(`"max_diameter_mm": null`) == `"grades[0].max_diameter_mm": is null`
 }
 
+test "a largest diameter below the minimum is refused" {
+  expect grade_refusal(`"max_diameter_mm": 199`)
+    == "grades[0].max_diameter_mm is below its min_diameter_mm"
+}
+
 test "a scaling has to be one of the four" {
   expect grade_refusal("\"scaling\": \"{each("ends", "small_end", "middle", "solid")}\"")
     == "accepted"
@@ -114,6 +130,12 @@ test "a class needs a diameter and a price, within their limits, and nothing els
   expect class_refusal(classes) == `"grades[0].offers[0].classes` + problem
   expect class_refusal(`[{"min_diameter_mm": 1, "price": 1, "remark": 1}]`)
     .contains("isn't allowed here")
+}
+
+test "classes that don't rise are refused" {
+  classes = `[{"min_diameter_mm": 300, "price": 90}, {"min_diameter_mm": 300, "price": 100}]`
+  expect class_refusal(classes)
+    == "grades[0].offers[0].classes[1] needs a larger min_diameter_mm than the one before it"
 }
 
 // Between them, these have every kind of record but a class, and every field that's needed.
@@ -181,4 +203,18 @@ test "a refusal says which measurement or grade is at fault" {
   saw = `{"name": "saw", "min_diameter_mm": 0, "pricing": "per_log", "offers": []}`
   expect list_refusal("\{\"grades\": [{saw}, {saw}]}")
     == "grades[1] has the same name as an earlier grade"
+}
+
+// Changes one byte of a file, or truncates it there.
+fn damaged(contents: [u8], position: u16, new_byte: u8?) -> List<u8> {
+  var bytes = copy contents
+  index = Int(position) % bytes.size
+  if new_byte is some(byte) { bytes[index] = byte } else { bytes.truncate(index) }
+  bytes
+}
+
+test "a damaged file is read or refused, and never panics" (position: u16, new_byte: u8?) {
+  _ = read_prices(damaged(example_prices, position, new_byte)) catch _ {}
+  _ = read_prices(damaged(mill_prices, position, new_byte)) catch _ {}
+  _ = read_stem(damaged(example_stem, position, new_byte)) catch _ {}
 }

@@ -1,12 +1,12 @@
 // These tests run the real main on a simulated machine.
 import server/scenarios { CommandResult, run_command, start_command, write_file }
 import /bucking { Defect, Diameter, Grade, Offer, Price, PriceList, Stem }
-import ./samples { SmallJob, array, grade_of, object, offer_of, real_job, stem_of, with_places }
+import ./samples {
+  example_prices, example_stem, grade_of, mill_prices, offer_of, real_job, stem_of,
+}
+import ./writers { price_file, stem_file }
 
-const example_prices: [u8] = embed "../examples/prices.json"
-const example_stem: [u8] = embed "../examples/stem.json"
 const example_table: [u8] = embed "../examples/plan.txt"
-const mill_prices: [u8] = embed "../examples/mill_prices.json"
 const mill_table: [u8] = embed "../examples/mill_plan.txt"
 
 fn with_tool(scene: fn()) {
@@ -70,56 +70,6 @@ test "the plan in JSON" with scenarios {
     expect run_command("prices short --kerf 8 --trim 100 --json")
       == CommandResult { stdout: "{expected.join("")}\n" }
   })
-}
-
-fn price_file(prices: PriceList) -> Text {
-  grades = prices.grades.map(grade => object([
-    ("name", "\"{grade.name}\""),
-    ("min_diameter_mm", "{grade.min_diameter}"),
-    ("max_diameter_mm", "{grade.max_diameter}"),
-    ("scaling", "\"{grade.scaling.name}\""),
-    ("pricing", if grade.pricing is :per_log { `"per_log"` } else { `"per_cubic_meter"` }),
-    (
-      "offers",
-      array(grade.offers.map(offer => object([
-        ("length_mm", "{offer.length}"),
-        ("price", with_places(offer.price.units, 2)),
-        (
-          "classes",
-          array(offer.classes.map(class => object([
-            ("min_diameter_mm", "{class.min_diameter}"),
-            ("price", with_places(class.price.units, 2)),
-          ]))),
-        ),
-      ]))),
-    ),
-  ]))
-
-  object([("grades", array(grades))])
-}
-
-fn stem_file(stem: Stem) -> Text {
-  measurements = stem.measurements.map(measured => object([
-    ("at_mm", "{measured.at}"),
-    ("diameter_mm", "{measured.diameter}"),
-  ]))
-
-  defects = stem.defects.map(defect => object([
-    ("from_mm", "{defect.from}"),
-    ("to_mm", "{defect.to}"),
-    ("best_grade", defect.best_grade.map(name => "\"{name}\"") else "null"),
-  ]))
-
-  object([("measurements", array(measurements)), ("defects", array(defects))])
-}
-
-test "a job's files read back as that job" (small: SmallJob, seed: u64) {
-  for job in [small.job(), real_job(seed)] {
-    expect input.read_prices(price_file(job.prices)).grades == job.prices.grades
-    stem = input.read_stem(stem_file(job.stem))
-    expect stem.measurements == job.stem.measurements
-    expect stem.defects == job.stem.defects
-  }
 }
 
 test "the command prints the library's plan for a job of real size" (seed: u64) with scenarios {
@@ -268,23 +218,6 @@ test "the shorter log is cut first if it then reaches a better class" with scena
   })
 }
 
-test "classes that don't rise are a mistake in the file" with scenarios {
-  with_tool(() => {
-    write_file(
-      "prices",
-      """
-        \{"grades": [\{"name": "saw", "min_diameter_mm": 200, "pricing": "per_cubic_meter",
-          "offers": [\{"length_mm": 4000, "price": 80, "classes": [
-            \{"min_diameter_mm": 300, "price": 90}, \{"min_diameter_mm": 300, "price": 100}]}]}]}
-        """,
-    )
-
-    problem = "classes[1] needs a larger min_diameter_mm than the one before it"
-    expect run_command("prices stem --kerf 8 --trim 100")
-      == refusal(1, "prices: grades[0].offers[0].{problem}")
-  })
-}
-
 // The swellings at 2000 and 10159 are a millimeter too thick, and the one at 6100 just passes.
 test "a swelling in a log or in its trim keeps it from a mill that it would jam" with scenarios {
   saw = Grade { ..by_volume("saw", 200, 100), max_diameter: 400 }
@@ -317,21 +250,6 @@ test "a swelling in a log or in its trim keeps it from a mill that it would jam"
 
         """,
     }
-  })
-}
-
-test "a largest diameter below the minimum is a mistake in the file" with scenarios {
-  with_tool(() => {
-    write_file(
-      "prices",
-      """
-        \{"grades": [\{"name": "saw", "min_diameter_mm": 200, "max_diameter_mm": 199,
-          "pricing": "per_cubic_meter", "offers": [\{"length_mm": 4000, "price": 80}]}]}
-        """,
-    )
-
-    expect run_command("prices stem --kerf 8 --trim 100")
-      == refusal(1, "prices: grades[0].max_diameter_mm is below its min_diameter_mm")
   })
 }
 
@@ -684,6 +602,11 @@ test "a mistake in a file exits with 1, and names the file" with scenarios {
 
     expect run_command("stem prices --kerf 8 --trim 100")
       == refusal(1, "stem: line 2: the name at column 3 isn't allowed here")
+
+    saw = `"name": "saw", "min_diameter_mm": 200, "max_diameter_mm": 199, "pricing": "per_log"`
+    write_file("prices", "\{\"grades\": [\{{saw}, \"offers\": []}]}")
+    expect run_command("prices stem --kerf 8 --trim 100")
+      == refusal(1, "prices: grades[0].max_diameter_mm is below its min_diameter_mm")
   })
 }
 
@@ -731,18 +654,4 @@ test "a reader that goes away ends the tool with 141" with scenarios {
     process.close_output()
     expect process.wait_for_exit(1m) == 141
   })
-}
-
-// Changes one byte of a file, or truncates it there.
-fn damaged(contents: [u8], position: u16, new_byte: u8?) -> List<u8> {
-  var bytes = copy contents
-  index = Int(position) % bytes.size
-  if new_byte is some(byte) { bytes[index] = byte } else { bytes.truncate(index) }
-  bytes
-}
-
-test "a damaged file is read or refused, and never panics" (position: u16, new_byte: u8?) {
-  _ = input.read_prices(damaged(example_prices, position, new_byte)) catch _ {}
-  _ = input.read_prices(damaged(mill_prices, position, new_byte)) catch _ {}
-  _ = input.read_stem(damaged(example_stem, position, new_byte)) catch _ {}
 }

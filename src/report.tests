@@ -1,5 +1,6 @@
 import /bucking { Job }
-import ./samples { SmallJob, array, grade_of, job_of, object, real_job, stem_of, with_places }
+import ./samples { SmallJob, grade_of, job_of, real_job, stem_of }
+import ./writers { array, object, with_places }
 
 // Columns are two spaces apart or more, and a grade's name may have one space in it.
 fn cells_of(line: Str) -> List<Text> {

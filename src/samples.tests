@@ -1,5 +1,5 @@
-// What the tests of several modules share: short ways to write a job and to show its plan, and then
-// two kinds of drawn job.
+// What the tests of several modules share: the example files, short ways to write a job and to show
+// its plan, and two kinds of drawn job.
 import random { Rng }
 import /bucking
 import ./job { Job }
@@ -7,6 +7,10 @@ import ./prices {
   DiameterClass, Grade, LogLength, Money, Offer, Price, PriceList, Pricing, Scaling,
 }
 import ./stem { Defect, Diameter, Measurement, Position, Stem }
+
+pub const example_prices: [u8] = embed "../examples/prices.json"
+pub const example_stem: [u8] = embed "../examples/stem.json"
+pub const mill_prices: [u8] = embed "../examples/mill_prices.json"
 
 pub fn stem_of(points: [(Position, Diameter)], take defects: List<Defect> = []) -> Stem {
   Stem.new(points.map(((at, diameter)) => Measurement { at, diameter }), defects)
@@ -227,16 +231,4 @@ fn real_classes(edit rng: Rng, usual_cents: Int) -> List<(Diameter, Price)> {
   }
 
   classes
-}
-
-// These write numbers and JSON by hand, for tests that mustn't rely on the program's own writers.
-pub fn with_places(units: Int, places: Size) -> Text {
-  one = Int(10).pow(places)
-  "{units / one}.{(units % one).zero_pad(places)}"
-}
-
-pub fn array(items: [Text]) -> Text { "[{items.join(",")}]" }
-
-pub fn object(fields: [(Text, Text)]) -> Text {
-  "\{{fields.map(((name, value)) => "\"{name}\":{value}").join(",")}}"
 }
