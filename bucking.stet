@@ -12,11 +12,11 @@ import ./src/layout {
   lay_out, length_of, total_length, uses_of,
 }
 import ./src/logs {
-  all_pay, are_spaced, is_legal, is_legal_log, one_plan_wins_tie, same_wood_has_same_squares,
-  total_cents, wins_tie,
+  all_pay, are_spaced, is_legal, is_legal_log, one_plan_wins_tie, total_cents, wins_tie,
 }
 import ./src/overlength { is_accepted, leave_extras_on, top_end, without_extra, without_extras }
 import ./src/prices
+import ./src/scaling { same_wood_has_same_squares }
 import ./src/search { best_logs }
 import ./src/stem
 
@@ -25,19 +25,20 @@ pub type Measurement = stem.Measurement
 pub type Defect = stem.Defect
 pub type StemProblem = stem.StemProblem
 pub type Position = stem.Position
+pub type LogLength = stem.LogLength
 pub type Diameter = stem.Diameter
 
 pub type PriceList = prices.PriceList
 pub type Grade = prices.Grade
 pub type Offer = prices.Offer
 pub type DiameterClass = prices.DiameterClass
-pub type Scaling = prices.Scaling
 pub type Pricing = prices.Pricing
 pub type PriceListProblem = prices.PriceListProblem
-pub type LogLength = prices.LogLength
 pub type Price = prices.Price
 pub type Money = prices.Money
-pub type CubicMeters = prices.CubicMeters
+
+pub type Scaling = scaling.Scaling
+pub type CubicMeters = scaling.CubicMeters
 
 pub type Job = jobs.Job
 pub type UnknownGrade = jobs.UnknownGrade

@@ -2,11 +2,9 @@
 // against these rules.
 import json { Json }
 import ./job { Job }
-import ./prices {
-  CubicMeters, Grade, LogLength, Money, Offer, Price, Scaling, cents_for, class_price, smalian,
-  smalian_of_slices,
-}
-import ./stem { Diameter, Position, Stem, max_diameter }
+import ./prices { Grade, Money, Offer, Price, cents_for, class_price }
+import ./scaling { CubicMeters, paid_cubic_centimeters, scaled_millimeters }
+import ./stem { Diameter, LogLength, Position, Stem }
 
 // The log is sawn at `from` and `to`. Its paid `length` begins at `from`, and the rest is trim.
 // `narrow_end` is the thinner sawn end, and `scaled_diameter` and `volume` are of the paid length
@@ -48,59 +46,6 @@ pub spec fn qualifies(job: Job, rank: Int, from: Int, to: Int) -> Bool {
     and job.stem.diameter_at(to) >= job.prices.grades[rank].min_diameter
     and passes_through(job.stem, job.prices.grades[rank].max_diameter, from, to)
     and job.is_sound_for(rank, from, to)
-}
-
-// The diameter that a log that begins at `from` is priced by. The trim has no part in it.
-pub spec fn scaled_millimeters(stem: Stem, scaling: Scaling, from: Int, length: Int) -> Int {
-  require 0 <= from <= from + length <= stem.length()
-
-  if scaling is :middle { return stem.diameter_at(from + length / 2) }
-  min(stem.diameter_at(from), stem.diameter_at(from + length))
-}
-
-// Adds up the squares of the two end diameters of each millimeter in a stretch.
-pub spec fn slice_squares(stem: Stem, from: Int, length: Int) -> Int {
-  require 0 <= from <= from + length <= stem.length()
-  claim 0 <= result <= length * 2 * max_diameter * max_diameter
-
-  if length == 0 { return 0 }
-  lower = stem.diameter_at(from + length - 1)
-  upper = stem.diameter_at(from + length)
-  slice_squares(stem, from, length - 1) + lower * lower + upper * upper
-}
-
-// The volume of the paid length of a log that begins at `from`. The trim has no part in it.
-pub spec fn paid_cubic_centimeters(stem: Stem, scaling: Scaling, from: Int, length: Int) -> Int {
-  require 0 <= from <= from + length <= stem.length()
-
-  scaled = scaled_millimeters(stem, scaling, from, length)
-  match scaling {
-    :ends => smalian(stem.diameter_at(from), stem.diameter_at(from + length), length)
-    :small_end | :middle => smalian(scaled, scaled, length)
-    :solid => smalian_of_slices(slice_squares(stem, from, length))
-  }
-}
-
-// Two stretches with the same diameters have the same squares.
-pub proof fn same_wood_has_same_squares(
-  stem: Stem,
-  from: Int,
-  other: Stem,
-  other_from: Int,
-  length: Int,
-) {
-  require 0 <= from <= from + length <= stem.length()
-  require 0 <= other_from, other_from + length <= other.length()
-  require every up in 0..=length {
-    stem.diameter_at(from + up) == other.diameter_at(other_from + up)
-  }
-
-  claim slice_squares(stem, from, length) == slice_squares(other, other_from, length)
-  decreases length
-
-  if length > 0 {
-    same_wood_has_same_squares(stem, from, other, other_from, length - 1)
-  }
 }
 
 // Whether the log is this offer's, and is measured and valued as the price list says.

@@ -3,7 +3,8 @@
 // are written from SPEC.md and README.md, and call none of the library's code.
 import ./job { Job }
 import ./logs { Log }
-import ./prices { CubicMeters, Money, Offer }
+import ./prices { Money, Offer }
+import ./scaling { CubicMeters }
 
 // The diameter at each position, from the butt to the top.
 fn diameters_of(job: Job) -> List<Int> {

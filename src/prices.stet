@@ -1,29 +1,19 @@
 // A mill's price list, and what a log is worth by it.
 import json { Json }
-import ./stem { Diameter, Position, max_length }
+import ./scaling { CubicMeters, Scaling, max_cubic_centimeters_per_mm }
+import ./stem { Diameter, LogLength, max_length }
 
 // An amount in any one currency.
 pub type Money = Decimal(2)
-pub type CubicMeters = Decimal(6)
 
 // With this limit, the value of the largest stem fits in a Money.
 pub type Price = Money where 0 <= it <= 10_000_000_000
-pub type LogLength = Int where 1 <= it <= max_length
 
-// The highest price, and the most that a millimeter of the thickest stem holds. No millimeter can
-// bring more than `max_cents`, however it's priced.
+// The highest Price, in cents. No millimeter of a stem can bring more, since no log is shorter than
+// that, and a millimeter holds less than a cubic meter.
 pub const max_cents = 1_000_000_000_000
-pub const max_cubic_centimeters_per_mm = 314_160
 
 pub type Pricing = per_log | per_cubic_meter
-
-// How a mill measures a log's paid length. Its scaled diameter is the thinner end's, except by
-// `middle`.
-pub type Scaling =
-  | ends       // by the mean area of its two ends
-  | small_end  // as a cylinder of its thinner end
-  | middle     // as a cylinder of the diameter halfway along
-  | solid      // by adding up each millimeter
 
 // The price of a log whose scaled diameter is `min_diameter` or more, up to the next class.
 pub data DiameterClass { min_diameter: Diameter, price: Price }
@@ -144,38 +134,6 @@ internal fn PriceList.ranks_by_name(self) -> Map<Text, Size> {
   var ranks = Map<Text, Size>()
   for rank, grade in @grades { ranks[grade.name] = rank }
   ranks
-}
-
-// Smalian's formula in cubic centimeters, to the nearest one: the mean area of the two ends, times
-// the length. Pi is taken as 355/113, which is off by less than one part in ten million.
-pub spec fn smalian(lower: Int, upper: Int, length: Int) -> Int {
-  opaque
-  divisor = 113 * 8 * 1000
-  (355 * (lower * lower + upper * upper) * length + divisor / 2) / divisor
-}
-
-// The volume that's paid for, from a log's paid length and the diameters at that length's ends.
-pub fn volume(lower: Diameter, upper: Diameter, length: LogLength) -> CubicMeters {
-  claim result.units == smalian(lower, upper, length)
-  claim 0 <= result.units <= length * max_cubic_centimeters_per_mm
-
-  volume_of_slices((lower * lower + upper * upper) * length)
-}
-
-// The squares of both diameters of each millimeter in a stretch, added up.
-pub type Squares = Int where 0 <= it <= max_length * 2 * stem.max_diameter * stem.max_diameter
-
-// The sum of Smalian's formula over slices of one millimeter, rounded once.
-pub spec fn smalian_of_slices(squares: Int) -> Int {
-  opaque
-  divisor = 113 * 8 * 1000
-  (355 * squares + divisor / 2) / divisor
-}
-
-pub fn volume_of_slices(squares: Squares) -> CubicMeters {
-  claim result.units == smalian_of_slices(squares)
-
-  CubicMeters.units((squares * 355 + 452_000) / 904_000)
 }
 
 // The price of the last class that the scaled diameter reaches, or else the offer's own.

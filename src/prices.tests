@@ -1,6 +1,4 @@
-import math { pi }
 import ./samples { grade_of, offer_of }
-import ./stem { max_diameter }
 
 test "grades rank in the order that they're listed" {
   list = PriceList.new([grade_of("saw", 0, [(3000, 10)]), grade_of("pulp", 0, [(3000, 10)])])
@@ -86,22 +84,6 @@ test "a log gets the price of the last class that it reaches, even if that's low
   expect offer_of(4000, 88, [(0, 7)]).price_for(0) == 7
 }
 
-test "volumes worked out by hand" {
-  expect volume(1000, 1000, 4000) == 3.141593
-  expect volume(400, 300, 5000) == 0.490874
-  expect volume(0, 0, 5000) == 0
-}
-
-test "a volume is its ends' mean area times its length" (
-  lower: Diameter,
-  upper: Diameter,
-  length: LogLength,
-) {
-  mean_area = (pi * (F64(lower) / 2000.0).powi(2) + pi * (F64(upper) / 2000.0).powi(2)) / 2.0
-  expected = mean_area * F64(length) / 1000.0
-  expect (F64(volume(lower, upper, length)) - expected).abs() <= 0.0000005 + expected / 10_000_000.0
-}
-
 test "a value is rounded to the nearest cent" {
   expect Pricing.per_log.value(42.50, 0.3) == 42.50
   expect Pricing.per_cubic_meter.value(80, 2.5) == 200
@@ -110,7 +92,6 @@ test "a value is rounded to the nearest cent" {
 }
 
 test "the largest log at the highest price doesn't overflow" {
-  largest = volume(max_diameter, max_diameter, max_length)
-  expect largest == 62_831.858407
+  largest: CubicMeters = 62_831.858407  // as scaling.tests finds
   expect Pricing.per_cubic_meter.value(10_000_000_000, largest) == 628_318_584_070_000
 }

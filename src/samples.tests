@@ -3,10 +3,9 @@
 import random { Rng }
 import /bucking
 import ./job { Job }
-import ./prices {
-  DiameterClass, Grade, LogLength, Money, Offer, Price, PriceList, Pricing, Scaling,
-}
-import ./stem { Defect, Diameter, Measurement, Position, Stem }
+import ./prices { DiameterClass, Grade, Money, Offer, Price, PriceList, Pricing }
+import ./scaling { Scaling }
+import ./stem { Defect, Diameter, LogLength, Measurement, Position, Stem }
 
 pub const example_prices: [u8] = embed "../examples/prices.json"
 pub const example_stem: [u8] = embed "../examples/stem.json"

@@ -3,11 +3,11 @@
 // millimeter, and cutting some log there and making the most of what's left.
 import ./job { Job, are_best_ranks }
 import ./logs {
-  Log, all_pay, are_spaced, comes_first, is_legal, is_legal_log, is_sold_as, paid_cubic_centimeters,
-  passes_through, qualifies, scaled_millimeters, total_cents, wins_tie,
+  Log, all_pay, are_spaced, comes_first, is_legal, is_legal_log, is_sold_as, passes_through,
+  qualifies, total_cents, wins_tie,
 }
 import ./prices { Money, max_cents, cents_for, class_price }
-import ./profile { Profile }
+import ./scaling { Profile, paid_cubic_centimeters, scaled_millimeters }
 import ./stem { Position }
 
 part search_proof

@@ -8,6 +8,7 @@ pub const max_length = 200_000
 pub const max_diameter = 20_000
 
 pub type Position = Int where 0 <= it <= max_length
+pub type LogLength = Int where 1 <= it <= max_length
 pub type Diameter = Int where 0 <= it <= max_diameter
 
 pub data Measurement { at: Position, diameter: Diameter }

@@ -1,5 +1,22 @@
-import ./prices { Scaling }
+import math { pi }
 import ./samples { real_job, stem_of }
+
+test "volumes worked out by hand" {
+  expect volume(1000, 1000, 4000) == 3.141593
+  expect volume(400, 300, 5000) == 0.490874
+  expect volume(0, 0, 5000) == 0
+  expect volume(max_diameter, max_diameter, max_length) == 62_831.858407
+}
+
+test "a volume is its ends' mean area times its length" (
+  lower: Diameter,
+  upper: Diameter,
+  length: LogLength,
+) {
+  mean_area = (pi * (F64(lower) / 2000.0).powi(2) + pi * (F64(upper) / 2000.0).powi(2)) / 2.0
+  expected = mean_area * F64(length) / 1000.0
+  expect (F64(volume(lower, upper, length)) - expected).abs() <= 0.0000005 + expected / 10_000_000.0
+}
 
 fn scaled(
   points: [(Position, Diameter)],
