@@ -1,9 +1,7 @@
 // These tests run the real main on a simulated machine.
 import server/scenarios { CommandResult, run_command, start_command, write_file }
 import /bucking { Defect, Diameter, Grade, Offer, Price, PriceList, Stem }
-import ./samples {
-  example_prices, example_stem, grade_of, mill_prices, offer_of, real_job, stem_of,
-}
+import ./samples { example_prices, example_stem, grade_of, mill_prices, real_job, stem_of }
 import ./writers { price_file, stem_file }
 
 const example_table: [u8] = embed "../examples/plan.txt"
@@ -92,165 +90,6 @@ fn by_volume(name: Str, min_diameter: Diameter, price: Price) -> Grade {
 fn write_job(take grades: List<Grade>, stem: Stem) {
   write_file("prices", price_file(PriceList.new(grades)))
   write_file("stem", stem_file(stem))
-}
-
-// Writes a stem with room for one log, whose 4000 mm are of even thickness. It then goes to
-// `top_diameter` over the 100 mm of trim.
-fn write_one_log(take grades: List<Grade>, diameter: Diameter, top_diameter: Diameter) {
-  write_job(grades, stem_of([(0, diameter), (4000, diameter), (4100, top_diameter)]))
-}
-
-// A column is as wide as its widest cell, and a price may be wider than its heading.
-fn one_log_table(row: Str, value: Str, price_width: Size = 5) -> CommandResult {
-  price = "price".pad_start(price_width)
-  stdout = """
-    piece  from mm  to mm  grade  length mm  narrow end mm  scaled mm        m3  {price}  value
-    {row}
-
-    logs 4000 + trim 100 + kerf 0 + waste 0 = 4100 mm
-    value {value}
-
-    """
-
-  CommandResult { stdout }
-}
-
-test "a swelling in the trim adds nothing to a log's value" with scenarios {
-  with_tool(() => {
-    write_one_log([by_volume("saw", 300, 100)], 400, 500)
-    row =
-      "log          0   4100  saw         4000            400        400  0.502655  100.00  50.27"
-    expect run_command("prices stem --kerf 8 --trim 100")
-      == one_log_table(row, "50.27", price_width: 6)
-  })
-}
-
-test "a thin trim takes nothing from a log's value, but is its narrow end" with scenarios {
-  with_tool(() => {
-    write_one_log([by_volume("saw", 300, 100)], 400, 300)
-    expected = [
-      `{"logs":[{"from_mm":0,"to_mm":4100,"grade":"saw","length_mm":4000,"narrow_end_mm":300,`,
-      `"scaled_mm":400,"volume_m3":0.502655,"price":100.00,"value":50.27}],"cuts":[],"waste":[],`,
-      `"lengths_mm":{"logs":4000,"trim":100,"kerf":0,"waste":0},"value":50.27}`,
-    ]
-    expect run_command("prices stem --kerf 8 --trim 100 --json")
-      == CommandResult { stdout: "{expected.join("")}\n" }
-  })
-}
-
-test "a trim that's too thin lowers a log's grade, but not its volume" with scenarios {
-  with_tool(() => {
-    write_one_log([by_volume("saw", 300, 100), by_volume("pulp", 70, 30)], 400, 299)
-    row =
-      "log          0   4100  pulp        4000            299        400  0.502655  30.00  15.08"
-    expect run_command("prices stem --kerf 8 --trim 100") == one_log_table(row, "15.08")
-  })
-}
-
-// As a saw log it brings 38.48, and would beat the post only if the swelling were paid for.
-test "a swelling in the trim doesn't sway the choice of grade" with scenarios {
-  with_tool(() => {
-    write_one_log([by_volume("saw", 250, 100), grade_of("post", 250, [(4000, 40)])], 350, 450)
-    row =
-      "log          0   4100  post        4000            350        350  0.384845  40.00  40.00"
-    expect run_command("prices stem --kerf 8 --trim 100") == one_log_table(row, "40.00")
-  })
-}
-
-// Its butt flares, so the four scalings disagree.
-fn flared_stem() -> Stem { stem_of([(0, 500), (500, 400), (4000, 330), (4100, 328)]) }
-
-test "a solid volume is the wood that's really there" with scenarios {
-  with_tool(() => {
-    write_job([Grade { ..by_volume("pulp", 70, 40), scaling: :solid }], flared_stem())
-    row =
-      "log          0   4100  pulp        4000            328        330  0.446069  40.00  17.84"
-    expect run_command("prices stem --kerf 8 --trim 100") == one_log_table(row, "17.84")
-  })
-}
-
-fn by_small_end(min_diameter: Diameter, take offers: List<Offer>) -> Grade {
-  Grade { name: "saw", min_diameter, scaling: :small_end, pricing: :per_cubic_meter, offers }
-}
-
-test "a class goes by the small end of the paid length, and not of the trim" with scenarios {
-  offer = offer_of(4000, 80, [(300, 90), (330, 100), (331, 110)])
-  with_tool(() => {
-    write_job([by_small_end(200, [offer])], flared_stem())
-    row =
-      "log          0   4100  saw         4000            328        330  0.342119  100.00  34.21"
-    expect run_command("prices stem --kerf 8 --trim 100")
-      == one_log_table(row, "34.21", price_width: 6)
-  })
-}
-
-test "a log that's priced by the log is classed by its grade's scaling too" with scenarios {
-  offers: List<Offer> = [offer_of(4001, 20, [(300, 30), (400, 45), (401, 60)])]
-  pole = Grade { name: "pole", min_diameter: 200, scaling: :middle, pricing: :per_log, offers }
-  with_tool(() => {
-    write_job([pole], stem_of([(0, 500), (2000, 400), (2001, 420), (4101, 250)]))
-    expected = [
-      `{"logs":[{"from_mm":0,"to_mm":4101,"grade":"pole","length_mm":4001,"narrow_end_mm":250,`,
-      `"scaled_mm":400,"volume_m3":0.502781,"price":45.00,"value":45.00}],"cuts":[],"waste":[],`,
-      `"lengths_mm":{"logs":4001,"trim":100,"kerf":0,"waste":0},"value":45.00}`,
-    ]
-    expect run_command("prices stem --kerf 8 --trim 100 --json")
-      == CommandResult { stdout: "{expected.join("")}\n" }
-  })
-}
-
-test "the shorter log is cut first if it then reaches a better class" with scenarios {
-  saw = by_small_end(150, [offer_of(3000, 80, [(300, 120)]), offer_of(5000, 85, [(300, 125)])])
-  with_tool(() => {
-    write_job([saw], stem_of([(0, 330), (8208, 248)]))
-    expect run_command("prices stem --kerf 8 --trim 100") == CommandResult {
-      stdout: """
-        piece  from mm  to mm  grade  length mm  narrow end mm  scaled mm        m3   price  value
-        log          0   3100  saw         3000            299        300  0.212058  120.00  25.45
-        cut       3100   3108
-        log       3108   8208  saw         5000            248        248  0.241526   85.00  20.53
-
-        logs 8000 + trim 200 + kerf 8 + waste 0 = 8208 mm
-        value 45.98
-
-        """,
-    }
-  })
-}
-
-// The swellings at 2000 and 10159 are a millimeter too thick, and the one at 6100 just passes.
-test "a swelling in a log or in its trim keeps it from a mill that it would jam" with scenarios {
-  saw = Grade { ..by_volume("saw", 200, 100), max_diameter: 400 }
-  stem = stem_of([
-    (0, 380),
-    (1900, 380),
-    (2000, 401),
-    (2100, 380),
-    (6000, 380),
-    (6100, 400),
-    (6200, 380),
-    (10109, 380),
-    (10159, 401),
-    (10209, 380),
-  ])
-
-  with_tool(() => {
-    write_job([saw, by_volume("pulp", 70, 30)], stem)
-    expect run_command("prices stem --kerf 8 --trim 100") == CommandResult {
-      stdout: """
-        piece  from mm  to mm  grade  length mm  narrow end mm  scaled mm        m3   price  value
-        waste        0   1993
-        cut       1993   2001
-        log       2001   6101  saw         4000            399        380  0.478150  100.00  47.82
-        cut       6101   6109
-        log       6109  10209  pulp        4000            380        380  0.475643   30.00  14.27
-
-        logs 8000 + trim 200 + kerf 16 + waste 1993 = 10209 mm
-        value 62.09
-
-        """,
-    }
-  })
 }
 
 // The pole can't begin until the stem is down to 310 mm, which leaves a gap above the saw log.
@@ -518,52 +357,6 @@ test "an extra with rot is cut off, even if that takes two cuts side by side" wi
 
         """,
     }
-  })
-}
-
-// README.md warns of the next three.
-test "the order of the grades alone ranks them" with scenarios {
-  (saw, pulp) = (by_volume("saw", 200, 100), by_volume("pulp", 70, 30))
-  stem = stem_of([(0, 300), (4100, 250)], [Defect { from: 0, to: 4100, best_grade: "pulp" }])
-  with_tool(() => {
-    write_job([saw, pulp], stem)
-    expect run_command("prices stem --kerf 8 --trim 100").stdout.ends_with("\nvalue 7.21\n")
-    write_job([pulp, saw], stem)
-    expect run_command("prices stem --kerf 8 --trim 100").stdout.ends_with("\nvalue 24.03\n")
-  })
-}
-
-test "a defect keeps logs away, and never the saw" with scenarios {
-  nail = Defect { from: 4102, to: 4106, best_grade: none }
-  with_tool(() => {
-    write_job([by_volume("saw", 200, 100)], stem_of([(0, 300), (9000, 250)], [nail]))
-    expect run_command("prices stem --kerf 8 --trim 100").stdout
-      .contains("\ncut       4100   4108\n")
-  })
-}
-
-test "scaling by the middle favors a swelling" with scenarios {
-  saw = by_volume("saw", 200, 100)
-  stem = stem_of([(0, 300), (2900, 300), (3000, 450), (3100, 300), (6000, 300)])
-  with_tool(() => {
-    write_job([Grade { ..saw, scaling: :middle }], stem)
-    expect run_command("prices stem --kerf 8 --trim 100") == CommandResult {
-      stdout: """
-        piece  from mm  to mm  grade  length mm  narrow end mm  scaled mm        m3   price  value
-        waste        0    992
-        cut        992   1000
-        log       1000   5100  saw         4000            300        450  0.636173  100.00  63.62
-        cut       5100   5108
-        waste     5108   6000
-
-        logs 4000 + trim 100 + kerf 16 + waste 1884 = 6000 mm
-        value 63.62
-
-        """,
-    }
-
-    write_job([Grade { ..saw, scaling: :solid }], stem)
-    expect run_command("prices stem --kerf 8 --trim 100").stdout.ends_with("\nvalue 29.10\n")
   })
 }
 

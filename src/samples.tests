@@ -4,6 +4,7 @@ import random { Rng }
 import /bucking
 import ./job { Job }
 import ./prices { DiameterClass, Grade, Money, Offer, Price, PriceList, Pricing }
+import ./report
 import ./scaling { Scaling }
 import ./stem { Defect, Diameter, LogLength, Measurement, Position, Stem }
 
@@ -26,6 +27,9 @@ pub fn even_stem_except(length: Position, position: Position, diameter: Diameter
     List.filled_by(length + 1, at => (Position(at), if at == position { diameter } else { 300 }))
   )
 }
+
+// Its butt flares, so the four scalings disagree. It has room for one log of 4000 mm.
+pub fn flared_stem() -> Stem { stem_of([(0, 500), (500, 400), (4000, 330), (4100, 328)]) }
 
 pub fn grade_of(
   name: Str,
@@ -63,6 +67,9 @@ pub fn job_of(
 pub fn outline(job: Job) -> Text {
   bucking.plan(job).logs.map(log => "{log.grade} {log.from}-{log.to}").join(", ")
 }
+
+// The job's whole plan, as the command would print it.
+pub fn table_for(job: Job) -> Text { report.table_of(bucking.plan(job)) }
 
 type Few = Int where 0 <= it <= 3
 type Girth = Int where 0 <= it <= 9
