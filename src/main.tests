@@ -1,4 +1,6 @@
-// These tests run the real main on a simulated machine.
+// Tests of the command: what it prints, its options and its exit codes. Each runs the real main on
+// a simulated machine. A rule for planning or for reading the files is tested beside its own
+// module.
 import server/scenarios { CommandResult, run_command, start_command, write_file }
 import ./samples { example_prices, example_stem, mill_prices, real_job }
 import ./writers { price_file, stem_file }
@@ -23,6 +25,8 @@ fn write_short_stem(defects: Str) {
 fn refusal(exit_code: u8, message: Str) -> CommandResult {
   CommandResult { exit_code, stderr: "buck: {message}\n" }
 }
+
+// What it prints.
 
 test "the example" with scenarios {
   with_tool(() => {
@@ -81,6 +85,17 @@ test "the command prints the library's plan for a job of real size" (seed: u64) 
   })
 }
 
+// Its options.
+
+test "an overlength is taken to the millimeter" with scenarios {
+  with_tool(() => {
+    write_short_stem("")
+    command = "prices short --kerf 8 --trim 100 --overlength"
+    expect run_command("{command} 500").stdout.contains("trim 600 + kerf 0 + waste 0 =")
+    expect run_command("{command} 499").stdout.contains("trim 100 + kerf 8 + waste 492 =")
+  })
+}
+
 test "an overlength has the limits of a trim, and 0 is the same as none" with scenarios {
   with_tool(() => {
     command = "prices stem --kerf 8 --trim 100 --overlength"
@@ -94,6 +109,34 @@ test "an overlength has the limits of a trim, and 0 is the same as none" with sc
       == refusal(2, "--overlength needs a value after it: MM (see --help)")
   })
 }
+
+test "a kerf, a trim or an overlength that's given twice is refused" with scenarios {
+  (options, repeated) = each(
+    ("--kerf 50 --kerf 8 --trim 100", "--kerf"),
+    ("--kerf 50 --trim 100 --kerf 8", "--kerf"),
+    ("--kerf x --kerf 8 --trim 100", "--kerf"),
+    ("--kerf=8 --kerf=8 --kerf 8 --trim 100 --json", "--kerf"),
+    ("--trim 100 --kerf 8 --trim=100", "--trim"),
+    ("--kerf 8 --trim=0 --trim 100", "--trim"),
+    ("--kerf 8 --trim 100 --overlength 118 --overlength 118", "--overlength"),
+    ("--overlength=0 --kerf 8 --trim 100 --overlength 200", "--overlength"),
+  )
+
+  with_tool(() => {
+    expect run_command("prices stem {options}")
+      == refusal(2, "{repeated} was given twice (see --help)")
+  })
+}
+
+test "a second --json is harmless" with scenarios {
+  with_tool(() => {
+    once = run_command("prices stem --kerf 8 --trim 100 --json")
+    expect once.exit_code == 0
+    expect run_command("prices stem --json --kerf 8 --trim 100 --json") == once
+  })
+}
+
+// Its exit codes. test/run.sh tries the one for lost output.
 
 test "a worthless stem isn't an error" with scenarios {
   with_tool(() => {
@@ -133,32 +176,6 @@ test "a wrong command line or a missing file exits with 2" with scenarios {
     expect run_command("prices stem --kerf -1 --trim 100")
       == refusal(2, "--kerf must be 0 to 200000 (see --help)")
     expect run_command("--help").stdout.starts_with("usage: buck")
-  })
-}
-
-test "a kerf, a trim or an overlength that's given twice is refused" with scenarios {
-  (options, repeated) = each(
-    ("--kerf 50 --kerf 8 --trim 100", "--kerf"),
-    ("--kerf 50 --trim 100 --kerf 8", "--kerf"),
-    ("--kerf x --kerf 8 --trim 100", "--kerf"),
-    ("--kerf=8 --kerf=8 --kerf 8 --trim 100 --json", "--kerf"),
-    ("--trim 100 --kerf 8 --trim=100", "--trim"),
-    ("--kerf 8 --trim=0 --trim 100", "--trim"),
-    ("--kerf 8 --trim 100 --overlength 118 --overlength 118", "--overlength"),
-    ("--overlength=0 --kerf 8 --trim 100 --overlength 200", "--overlength"),
-  )
-
-  with_tool(() => {
-    expect run_command("prices stem {options}")
-      == refusal(2, "{repeated} was given twice (see --help)")
-  })
-}
-
-test "a second --json is harmless" with scenarios {
-  with_tool(() => {
-    once = run_command("prices stem --kerf 8 --trim 100 --json")
-    expect once.exit_code == 0
-    expect run_command("prices stem --json --kerf 8 --trim 100 --json") == once
   })
 }
 
