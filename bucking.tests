@@ -1,4 +1,4 @@
-import ./src/samples { SmallJob, grade_of, job_of, stem_of }
+import ./src/samples { SmallJob, grade_of, job_of, stem_of, table_for }
 
 test "a whole plan, worked out by hand" {
   saw = grade_of("saw", 250, [(4000, 100)], :per_cubic_meter)
@@ -42,6 +42,21 @@ test "a whole plan, worked out by hand" {
     lengths: Lengths { logs: 7000, trim: 200, kerf: 24, waste: 1276 },
     value: 50.72,
   }
+}
+
+test "the saw may overhang both ends of the stem" {
+  saw = grade_of("saw", 200, [(4000, 100)], :per_cubic_meter)
+  stem = stem_of([(0, 300), (4107, 250)], [Defect { from: 0, to: 3, best_grade: none }])
+  expect table_for(job_of(stem, [saw], kerf: 8)) == """
+    piece  from mm  to mm  grade  length mm  narrow end mm  scaled mm        m3   price  value
+    cut          0      3
+    log          3   4103  saw         4000            250        251  0.239393  100.00  23.94
+    cut       4103   4107
+
+    logs 4000 + trim 100 + kerf 7 + waste 0 = 4107 mm
+    value 23.94
+
+    """
 }
 
 test "the pieces follow one another from the butt to the top" (small: SmallJob) {

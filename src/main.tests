@@ -167,6 +167,38 @@ test "a mistake in a file exits with 1, and names the file" with scenarios {
   })
 }
 
+test "a misspelled grade or field exits with 1, and isn't passed over" with scenarios {
+  with_tool(() => {
+    stain = `{"from_mm": 0, "to_mm": 500, "best_grade": "pulp"}`
+    write_short_stem(stain + `, {"from_mm": 900, "to_mm": 1000, "best_grade": "Saw"}`)
+    expect run_command("prices short --kerf 8 --trim 100")
+      == refusal(1, `short: defects[1] names the grade "Saw", which isn't in the price list`)
+
+    write_file("stem", example_stem.replace("defects", "defect"))
+    expect run_command("prices stem --kerf 8 --trim 100")
+      == refusal(1, "stem: line 9: defect isn't allowed here. Did you mean defects?")
+  })
+}
+
+test "a price list with two mistakes exits with 1, and names the first" with scenarios {
+  with_tool(() => {
+    write_file(
+      "prices",
+      """
+        \{"grades": [
+          \{"name": "saw", "min_diameter_mm": 200, "pricing": "per_log", "offers": [
+            \{"length_mm": 4000, "price": 25}, \{"length_mm": 3000, "price": 20},
+            \{"length_mm": 4000, "price": 30}]},
+          \{"name": "saw", "min_diameter_mm": 200, "pricing": "per_cubic_meter", "offers": [
+            \{"length_mm": 4000, "price": 100}]}]}
+        """,
+    )
+
+    expect run_command("prices stem --kerf 8 --trim 100")
+      == refusal(1, "prices: grades[0].offers[2] repeats a length")
+  })
+}
+
 test "a wrong command line or a missing file exits with 2" with scenarios {
   with_tool(() => {
     expect run_command("prices x --kerf 8 --trim 100") == refusal(2, "x: no such file or folder")

@@ -242,6 +242,29 @@ test "an extra is cut off if it has a defect that doesn't permit the log's grade
   expect outline(saw_job(rotten, 100)) == "saw 0-3100"
 }
 
+test "each extra is judged by its own defects, and not by those in the cut above" {
+  pulp = grade_of("pulp", 70, [(4000, 30)], :per_cubic_meter)
+  defects: List<Defect> = [
+    Defect { from: 4120, to: 4180, best_grade: "saw" },
+    Defect { from: 4192, to: 4200, best_grade: none },
+    Defect { from: 8400, to: 8450, best_grade: "pulp" },
+  ]
+
+  stem = stem_of([(0, 340), (8450, 260)], defects)
+  expect table_for(job_of(stem, [saw_by_volume, pulp], kerf: 8, overlength: 200)) == """
+    piece  from mm  to mm  grade  length mm  narrow end mm  scaled mm        m3   price  value
+    log          0   4192  saw         4000            300        302  0.324847  100.00  32.48
+    cut       4192   4200
+    log       4200   8300  saw         4000            261        262  0.249197  100.00  24.92
+    cut       8300   8308
+    waste     8308   8450
+
+    logs 8000 + trim 292 + kerf 16 + waste 142 = 8450 mm
+    value 57.40
+
+    """
+}
+
 test "an extra with rot is cut off, even if that takes two cuts side by side" {
   stem = stem_of([(0, 300), (8210, 250)], [Defect { from: 4100, to: 4110, best_grade: none }])
   expect table_for(job_of(stem, [saw_by_volume], kerf: 8, overlength: 200)) == """

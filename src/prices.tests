@@ -147,6 +147,24 @@ test "a log is moved up the stem, out of a thick class that pays less or nothing
   expect outline(job_of(stem_of([(0, 400), (4000, 300), (5000, 200)]), [saw])) == "saw 1001-4101"
 }
 
+test "the wood below a log is wasted, if its class would pay nothing" {
+  offers: List<Offer> = [offer_of(3000, 80, [(300, 0)])]
+  saw = Grade { ..grade_of("saw", 150, [], :per_cubic_meter), scaling: :small_end, offers }
+  stem = stem_of([(0, 400), (4000, 300), (5000, 200)])
+  expect table_for(job_of(stem, [saw], kerf: 8)) == """
+    piece  from mm  to mm  grade  length mm  narrow end mm  scaled mm        m3  price  value
+    waste        0    993
+    cut        993   1001
+    log       1001   4101  saw         3000            289        299  0.210646  80.00  16.85
+    cut       4101   4109
+    waste     4109   5000
+
+    logs 3000 + trim 100 + kerf 16 + waste 1884 = 5000 mm
+    value 16.85
+
+    """
+}
+
 test "a class doesn't let in a log that's too thin for its grade, or keep one out" {
   saw = Grade { ..grade_of("saw", 301, []), offers: [offer_of(3000, 40, [(100, 50)])] }
   expect outline(job_of(even_stem(3100), [saw])) == ""

@@ -107,6 +107,15 @@ test "the JSON shows each piece once, in order" (small: SmallJob, seed: u64) {
   }
 }
 
+test "a plan with no logs, from an empty price list, has empty lists in its JSON" {
+  plan = bucking.plan(job_of(stem_of([(0, 300), (9000, 250)]), [], kerf: 8))
+  expected = [
+    `{"logs":[],"cuts":[],"waste":[{"from_mm":0,"to_mm":9000}],`,
+    `"lengths_mm":{"logs":0,"trim":0,"kerf":0,"waste":9000},"value":0.00}`,
+  ]
+  expect json_of(plan) == "{expected.join("")}\n"
+}
+
 test "a grade's name can't add a row to the table, or a field to the JSON" {
   name = "a\",\"value\":9\\\nlog"
   grade = grade_of(name, 0, [(1000, 1)])

@@ -36,6 +36,21 @@ test "ties go to the butt, then the better grade, then the length that's listed 
   expect outline(job_of(even_stem(5000), grades)) == "a 0-4100"
 }
 
+test "a tie is settled in the same way on a stem that tapers" {
+  pole = grade_of("pole", 100, [(4000, 40), (3000, 40)])
+  post = grade_of("post", 100, [(3000, 40)])
+  expect table_for(job_of(stem_of([(0, 300), (5000, 250)]), [pole, post], kerf: 8)) == """
+    piece  from mm  to mm  grade  length mm  narrow end mm  scaled mm        m3  price  value
+    log          0   4100  pole        4000            259        260  0.247558  40.00  40.00
+    cut       4100   4108
+    waste     4108   5000
+
+    logs 4000 + trim 100 + kerf 8 + waste 892 = 5000 mm
+    value 40.00
+
+    """
+}
+
 // A grade's minimum diameter.
 
 test "the narrow end is measured past the trim, and may be the lower end" {
