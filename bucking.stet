@@ -14,7 +14,9 @@ import ./src/layout {
 import ./src/logs {
   all_pay, are_spaced, is_legal, is_legal_log, one_plan_wins_tie, total_cents, wins_tie,
 }
-import ./src/overlength { is_accepted, leave_extras_on, top_end, without_extra, without_extras }
+import ./src/overlength {
+  grade_takes, leave_extras_on, shows_narrow_end, top_end, without_extra, without_extras,
+}
 import ./src/prices
 import ./src/scaling { same_wood_has_same_squares }
 import ./src/search { best_logs }
@@ -97,7 +99,8 @@ pub fn plan(job: Job) -> Plan fails UnknownGrade {
   }
 
   claim if succeeds {
-    are_spaced(result.logs, job.kerf) and every log in result.logs { is_accepted(job, log) }
+    are_spaced(result.logs, job.kerf)
+      and every log in result.logs { grade_takes(job, log, log.to) and shows_narrow_end(job, log) }
   }
 
   // No log is short of trim, or runs longer than the job or the stem allows.

@@ -22,8 +22,9 @@ pub data DiameterClass { min_diameter: Diameter, price: Price }
 // thinnest to the thickest, and `price` is for a log that reaches none of them.
 pub data Offer { length: LogLength, price: Price, classes: List<DiameterClass> = [] }
 
-// `min_diameter` is for a log's narrow end, and `max_diameter` for every millimeter of it, trim
-// included. A log of exactly either diameter qualifies.
+// `min_diameter` is for both of a log's sawn ends, and for every millimeter of any extra that
+// overlength leaves on. `max_diameter` is for every millimeter of the log, trim included. Exactly
+// either diameter passes.
 pub data Grade {
   name: Text,
   min_diameter: Diameter,
