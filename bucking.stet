@@ -8,8 +8,8 @@ must not panic
 import json { Json }
 import ./src/job as jobs
 import ./src/layout {
-  are_in_order, are_whole_and_in_order, frees_a_log, has_fair_width, is_clear_of, is_cut_free,
-  lay_out, length_of, total_length, uses_of,
+  Layout, are_in_order, are_whole_and_in_order, frees_a_log, has_fair_width, is_clear_of,
+  is_cut_free, lay_out, total_length, uses_of,
 }
 import ./src/logs {
   all_pay, are_spaced, is_legal, is_legal_log, one_plan_wins_tie, total_cents, wins_tie,
@@ -64,27 +64,28 @@ Plan is Json { lengths as "lengths_mm" }
 
 // Returns the most valuable plan. It fails only if a defect names a grade that isn't listed.
 pub fn plan(job: Job) -> Plan fails UnknownGrade {
+  // The claims have the headings and the order of README.md's "What's proved".
   spec top = job.stem.length()
 
-  claim succeeds == job.knows_every_grade()
-  claim terminates
+  // --- The choice of logs ---
 
-  // The logs are chosen as a legal plan, and no legal plan is worth more.
+  // The chosen plan is legal, and its value is the sum of its logs'.
   claim if succeeds {
     is_legal(job, without_extras(job, result.logs))
       and result.value.units == total_cents(result.logs)
   }
 
+  // No legal plan is worth more.
   claim if succeeds {
     every rival: List<Log> {
       if is_legal(job, rival) { total_cents(rival) <= result.value.units }
     }
   }
 
-  // A log that's worth nothing isn't cut.
+  // Every log is worth at least a cent.
   claim if succeeds { all_pay(result.logs) }
 
-  // Of the equally valuable plans that cut no such log, it's the one that the tie rule picks.
+  // A tie goes to the plan that the rule for ties picks.
   claim if succeeds {
     every rival: List<Log> {
       if is_legal(job, rival) and all_pay(rival) and total_cents(rival) == result.value.units {
@@ -93,24 +94,29 @@ pub fn plan(job: Job) -> Plan fails UnknownGrade {
     }
   }
 
-  // An extra stays on just where the rule says, and the mill still takes every log.
-  claim if succeeds {
-    every i in 0..result.logs.size { result.logs[i].to == top_end(job, result.logs, i) }
-  }
+  // --- Each log, as it's sawn ---
 
+  // Its grade takes it, its narrow end is its thinner sawn end, and it's a kerf or more from the
+  // next log.
   claim if succeeds {
     are_spaced(result.logs, job.kerf)
       and every log in result.logs { grade_takes(job, log, log.to) and shows_narrow_end(job, log) }
   }
 
-  // No log is short of trim, or runs longer than the job or the stem allows.
+  // It's nowhere thicker than its grade's largest diameter.
   claim if succeeds {
     every log in result.logs {
-      job.trim <= log.to - log.from - log.length <= job.trim + job.overlength and log.to <= top
+      every grade in job.prices.grades {
+        every at in 0..=top {
+          if grade.name == log.grade and log.from <= at <= log.to {
+            job.stem.diameter_at(at) <= grade.max_diameter
+          }
+        }
+      }
     }
   }
 
-  // Nobody is sold defective wood as a better grade than the defect permits.
+  // If it shares wood with a defect, it isn't sold above the grade that the defect permits.
   claim if succeeds {
     every log in result.logs {
       every defect in job.stem.defects {
@@ -124,21 +130,22 @@ pub fn plan(job: Job) -> Plan fails UnknownGrade {
     }
   }
 
-  // No log jams its mill, at a sawn end or anywhere between.
+  // --- Extras ---
+
+  // A log's whole extra stays on where the rule says, and elsewhere none of it does.
+  claim if succeeds {
+    every i in 0..result.logs.size { result.logs[i].to == top_end(job, result.logs, i) }
+  }
+
+  // A log's trim is at least the job's, and at most the job's trim and overlength together. It ends
+  // on the stem.
   claim if succeeds {
     every log in result.logs {
-      every grade in job.prices.grades {
-        every at in 0..=top {
-          if grade.name == log.grade and log.from <= at <= log.to {
-            job.stem.diameter_at(at) <= grade.max_diameter
-          }
-        }
-      }
+      job.trim <= log.to - log.from - log.length <= job.trim + job.overlength and log.to <= top
     }
   }
 
-  // Saving a cut never costs a log: wood that's left on past the job's trim is nowhere too thin for
-  // the log's grade.
+  // An extra that stays on is nowhere thinner than its grade's minimum diameter.
   claim if succeeds {
     every log in result.logs {
       every grade in job.prices.grades {
@@ -151,8 +158,9 @@ pub fn plan(job: Job) -> Plan fails UnknownGrade {
     }
   }
 
-  // The plan promises nothing that a mill's statement won't bear out: a scaled diameter is one that
-  // the paid wood has, and a price is never that of a class that the log is too thin for.
+  // --- Money ---
+
+  // A log's scaled diameter is found somewhere along its paid length.
   claim if succeeds {
     every log in result.logs {
       any at in 0..=top {
@@ -161,6 +169,7 @@ pub fn plan(job: Job) -> Plan fails UnknownGrade {
     }
   }
 
+  // A log's price is its offer's own, or that of a class that its scaled diameter reaches.
   claim if succeeds {
     every log in result.logs {
       any grade in job.prices.grades {
@@ -174,17 +183,21 @@ pub fn plan(job: Job) -> Plan fails UnknownGrade {
     }
   }
 
-  // The plan can be sawn.
+  // --- Cuts and waste ---
+
+  // Every log has a cut at each end that isn't an end of the stem, and each cut is as wide as the
+  // rule says.
   claim if succeeds {
     (every log in result.logs { is_cut_free(log, result.cuts, top) })
       and every index in 0..result.cuts.size { has_fair_width(result.cuts, index, job.kerf, top) }
   }
 
-  // Nobody saws for nothing, and the waste is just the wood that's a kerf or more from every log.
+  // There are no other cuts.
   claim if succeeds {
     every cut in result.cuts { frees_a_log(cut, result.logs, top) }
   }
 
+  // The waste is just the wood that's a whole kerf or more from every log.
   claim if succeeds {
     every at in 0..top {
       (any span in result.waste { span.from <= at < span.to })
@@ -192,15 +205,19 @@ pub fn plan(job: Job) -> Plan fails UnknownGrade {
     }
   }
 
+  // Cuts and waste are listed from the butt upward. No cut is listed twice, and no stretch of waste
+  // is empty or split in two.
   claim if succeeds {
     are_in_order(result.cuts) and are_whole_and_in_order(result.waste)
   }
 
-  // No wood is lost or counted twice.
+  // Every millimeter is in exactly one log, cut or stretch of waste.
   claim if succeeds {
     every at in 0..top { uses_of(at, result.logs, result.cuts, result.waste) == 1 }
   }
 
+  // The totals of logs, trim, kerf and waste are those of the pieces, and add up to the stem's
+  // length.
   claim if succeeds {
     result.lengths.logs == result.logs.sum(log => log.length)
       and result.lengths.trim == result.logs.sum(log => log.to - log.from - log.length)
@@ -210,6 +227,14 @@ pub fn plan(job: Job) -> Plan fails UnknownGrade {
         == top
   }
 
+  // --- Failures ---
+
+  // It fails just if a defect names a grade that isn't listed.
+  claim succeeds == job.knows_every_grade()
+
+  // It always ends. `must not panic`, above, rules out overflows and panics.
+  claim terminates
+
   best_ranks = jobs.best_ranks_of(job)
   chosen = best_logs(job, best_ranks)
   sawn = leave_extras_on(job, best_ranks, chosen)
@@ -217,25 +242,38 @@ pub fn plan(job: Job) -> Plan fails UnknownGrade {
 
   prove every log in sawn { is_legal_log(job, without_extra(job, log)) }
 
-  // Each total is a part of the stem's length, so none overflows.
-  prove every log in sawn { log.length <= log.to - log.from }
-  prove sawn.sum(log => log.to - log.from)
-    == sawn.sum(log => log.length) + sawn.sum(log => log.to - log.from - log.length)
-
-  // Without these, the limit on the total of trim takes a long search.
-  prove sawn.sum(log => log.length) >= 0
-  prove total_length(around.cuts) >= 0 and total_length(around.waste) >= 0
-  prove sawn.sum(log => log.to - log.from) <= top
-
-  lengths = Lengths {
-    logs: paid_length(sawn),
-    trim: trim_length(sawn),
-    kerf: length_of(around.cuts),
-    waste: length_of(around.waste),
-  }
-
+  lengths = lengths_of(sawn, around)
   value = sawn.sum(log => log.value)
   Plan { logs: sawn, cuts: around.cuts, waste: around.waste, lengths, value }
+}
+
+// Each total is a part of the stem's length, so none overflows. This is a function of its own
+// because the proof of that gets lost among all of `plan`'s facts.
+fn lengths_of(sawn: [Log], around: Layout) -> Lengths {
+  proved require every log in sawn { log.length <= log.to - log.from }
+  proved require sawn.sum(log => log.to - log.from)
+      + total_length(around.cuts)
+      + total_length(around.waste)
+    <= stem.max_length
+  claim result.logs == sawn.sum(log => log.length)
+  claim result.trim == sawn.sum(log => log.to - log.from - log.length)
+  claim result.logs + result.trim == sawn.sum(log => log.to - log.from)
+  claim result.kerf == total_length(around.cuts) and result.waste == total_length(around.waste)
+
+  prove sawn.sum(log => log.to - log.from)
+    == sawn.sum(log => log.length) + sawn.sum(log => log.to - log.from - log.length)
+  prove sawn.sum(log => log.length) >= 0
+  prove sawn.sum(log => log.to - log.from) >= 0
+  prove total_length(around.cuts) >= 0 and total_length(around.waste) >= 0
+  prove around.cuts.sum(span => span.to - span.from) <= stem.max_length
+  prove around.waste.sum(span => span.to - span.from) <= stem.max_length
+
+  Lengths {
+    logs: sawn.sum(log => log.length),
+    trim: sawn.sum(log => log.to - log.from - log.length),
+    kerf: around.cuts.sum(span => span.to - span.from),
+    waste: around.waste.sum(span => span.to - span.from),
+  }
 }
 
 // Trim is never paid for. Take two logs of one grade and listed length, from any two plans for one
@@ -277,19 +315,4 @@ pub proof fn overlength_moves_only_top_ends(job: Job, other_job: Job) {
   prove is_legal(other_job, chosen) and all_pay(chosen)
   prove is_legal(job, other_chosen) and all_pay(other_chosen)
   one_plan_wins_tie(job, other_job, chosen, other_chosen)
-}
-
-fn paid_length(chosen: [Log]) -> Int {
-  proved require chosen.sum(log => log.length) <= stem.max_length
-  claim result == chosen.sum(log => log.length)
-
-  chosen.sum(log => log.length)
-}
-
-fn trim_length(sawn: [Log]) -> Int {
-  proved require every log in sawn { log.length <= log.to - log.from }
-  proved require sawn.sum(log => log.to - log.from - log.length) <= stem.max_length
-  claim result == sawn.sum(log => log.to - log.from - log.length)
-
-  sawn.sum(log => log.to - log.from - log.length)
 }

@@ -1,7 +1,7 @@
 // Places the cuts around a set of logs, and accounts for the rest of the stem as waste.
 import json { Json }
 import ./logs { Log, are_spaced }
-import ./stem { Position, max_length }
+import ./stem { Position }
 
 pub data Span { from: Position, to: Position } where from <= to
 
@@ -21,13 +21,6 @@ pub spec fn uses_of(at: Int, logs: [Log], cuts: [Span], waste: [Span]) -> Int {
 }
 
 pub spec fn total_length(spans: [Span]) -> Int { spans.sum(span => span.to - span.from) }
-
-pub fn length_of(spans: [Span]) -> Int {
-  proved require total_length(spans) <= max_length
-  claim result == total_length(spans)
-
-  spans.sum(span => span.to - span.from)
-}
 
 // Each end of the log is one of the stem's own ends, or has a cut against it.
 pub spec fn is_cut_free(log: Log, cuts: [Span], top: Int) -> Bool {
