@@ -8,8 +8,8 @@ must not panic
 import json { Json }
 import ./src/job as jobs
 import ./src/layout {
-  Layout, are_in_order, are_whole_and_in_order, frees_a_log, has_fair_width, is_clear_of,
-  is_cut_free, lay_out, total_length, uses_of,
+  Layout, are_in_order, are_whole_and_in_order, clear_wood_is_waste, frees_a_log, has_fair_width,
+  is_clear_of, is_cut_free, lay_out, total_length, uses_of,
 }
 import ./src/logs {
   all_pay, are_spaced, is_legal, is_legal_log, one_plan_wins_tie, total_cents, wins_tie,
@@ -241,6 +241,9 @@ pub fn plan(job: Job) -> Plan fails UnknownGrade {
   around = lay_out(sawn, job.kerf, job.stem.length())
 
   prove every log in sawn { is_legal_log(job, without_extra(job, log)) }
+
+  // Without this, the claim on waste takes a long search.
+  proof clear_wood_is_waste(sawn, around, job.kerf, top)
 
   lengths = lengths_of(sawn, around)
   value = sawn.sum(log => log.value)

@@ -118,3 +118,16 @@ fn Layout.fill(edit self, gap: Span, kerf: Position, top: Position) {
 
   if rest.from < rest.to { @waste.push(rest) }
 }
+
+// Wood that's a kerf or more from every log is in no log, and no cut is wide enough to reach it.
+pub proof fn clear_wood_is_waste(logs: [Log], layout: Layout, kerf: Position, top: Position) {
+  require every at in 0..top { uses_of(at, logs, layout.cuts, layout.waste) == 1 }
+  require every index in 0..layout.cuts.size { has_fair_width(layout.cuts, index, kerf, top) }
+  require every cut in layout.cuts { frees_a_log(cut, logs, top) }
+  require every log in logs { log.from < log.to }
+  claim every at in 0..top {
+    if (every log in logs { is_clear_of(log, at, at + 1, kerf) }) {
+      any span in layout.waste { span.from <= at < span.to }
+    }
+  }
+}
