@@ -131,18 +131,18 @@ fn volume(lower: Diameter, upper: Diameter, length: LogLength) -> CubicMeters {
 // The squares of both diameters of each millimeter in a stretch, added up.
 type Squares = Int where 0 <= it <= max_length * 2 * max_diameter * max_diameter
 
+// A slice holds pi / 4 times the mean of its 2 squares, in cubic millimeters, and 1000 of those
+// make a cubic centimeter. The 113 is pi's denominator.
 const pi_numerator = 355
-const pi_denominator = 113
-const cubic_millimeters_per_cubic_centimeter = 1000
+const volume_divisor = 113 * 4 * 2 * 1000
+
+// Adding this before dividing rounds to the nearest cubic centimeter.
+const half_divisor = volume_divisor / 2
 
 fn volume_of_slices(squares: Squares) -> CubicMeters {
   claim result.units == smalian_of_slices(squares)
 
-  // A circle's area is pi / 4 times its diameter's square, and a slice has the mean of 2 areas.
-  divisor = pi_denominator * 4 * 2 * cubic_millimeters_per_cubic_centimeter
-
-  // Adding half of the divisor rounds to the nearest cubic centimeter.
-  CubicMeters.units((squares * pi_numerator + divisor / 2) / divisor)
+  CubicMeters.units((squares * pi_numerator + half_divisor) / volume_divisor)
 }
 
 // This is why a stretch's total is the difference of two running totals.
